@@ -2,19 +2,47 @@
 
 import ./fields { Meaning, Piece, Style, field }
 
-pub type Notation = percent_code  // Each code begins with "%", and "%%" is a percent sign.
+pub type Notation =
+  | percent_code              // Each code begins with "%", and "%%" is a percent sign.
+  | repeated_letter(Quoting)  // A whole run of one letter is a code, so ASCII letters are quoted.
+
+// How a repeated-letter dialect protects text.
+pub table Quoting  | opener: Char {
+  // 'at', with '' for an apostrophe, inside the quotes or out.
+  apostrophes      | '\''
+  // The same, except that '''' is one apostrophe in quotes, and not two outside them.
+  java_apostrophes | '\''
+  // [at], which ends at the first ] and can't be empty.
+  brackets         | '['
+  // \a\t
+  backslash        | '\\'
+}
 
 pub type Spelling = Text where it.size > 0
 
 // One row of a table. Most codes stand for one field, but some stand for several pieces, as "%F"
 // does.
-pub data Code { spelling: Spelling, pieces: List<Piece> } where pieces.size > 0
+pub data Code {
+  spelling: Spelling,
+  pieces: List<Piece>,
+  not_before: List<Spelling> = [],  // It isn't a code where one of these follows it.
+} where pieces.size > 0
 
 pub fn Code.new(take spelling: Spelling, meaning: Meaning, style: Style) -> Code {
   Code { spelling, pieces: [field(meaning, style)] }
 }
 
-pub type Dialect { pub readonly notation: Notation, pub readonly codes: List<Code> }
+// Returns this code, limited to where none of these characters follows it.
+pub fn Code.unless_before(self, chars: Str) -> Code {
+  Code { ..self, not_before: @not_before + chars.char_list().map(c => "{c}") }
+}
+
+pub type Dialect {
+  pub readonly notation: Notation,
+  pub readonly codes: List<Code>,
+  // What the formatter gives a meaning that no row has. It can't stand as bare text.
+  pub readonly reserved: List<Spelling>,
+}
 
 pub type TableError = repeated(Text) | wrong_notation(Text)
 
@@ -28,7 +56,11 @@ pub TableError is Shown {
 }
 
 // Where several codes stand for the same field, the earliest one is written.
-pub fn Dialect.new(notation: Notation, take codes: List<Code>) -> Dialect fails TableError {
+pub fn Dialect.new(
+  notation: Notation,
+  take codes: List<Code>,
+  take reserved: List<Spelling> = [],
+) -> Dialect fails TableError {
   var seen = Set<Text>()
   for code in codes {
     if not notation.allows(code.spelling) { fail :wrong_notation(code.spelling) }
@@ -36,20 +68,23 @@ pub fn Dialect.new(notation: Notation, take codes: List<Code>) -> Dialect fails 
     seen.add(code.spelling)
   }
 
-  Dialect { notation, codes }
+  Dialect { notation, codes, reserved }
 }
 
 // A code that looked like the notation's quoting would leave some text with no way to be written.
 fn Notation.allows(self, spelling: Str) -> Bool {
   match self {
-    :percent_code =>
-      spelling.starts_with("%") and spelling != "%" and not spelling.starts_with("%%")
+    :percent_code => spelling.strip_prefix("%") is some(rest) and rest != "" and rest[0] != '%'
+    :repeated_letter(quoting) => not spelling.char_list().has(quoting.opener)
   }
 }
 
 // Says whether a character has to be quoted or escaped to be taken as text.
-pub fn Notation.reserves(self, c: Char) -> Bool {
+internal fn Notation.reserves(self, c: Char) -> Bool {
   match self {
     :percent_code => c == '%'
+    :repeated_letter(quoting) => is_ascii_letter(c) or c == quoting.opener
   }
 }
+
+internal fn is_ascii_letter(c: Char) -> Bool { c is 'a'..='z' | 'A'..='Z' }

@@ -8,3 +8,8 @@ test "a percent code begins with one percent sign" {
   spelling = each("d", "%", "%%", "%%d")
   expect Dialect(:percent_code, [day(spelling)]) fails TableError.wrong_notation(_)
 }
+
+test "a letter code can't have its dialect's quote in it" {
+  expect Dialect(:repeated_letter(:apostrophes), [day("d'")]) fails :wrong_notation("d'")
+  expect Dialect(:repeated_letter(:brackets), [day("d'")]).codes.size == 1
+}

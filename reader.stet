@@ -3,22 +3,22 @@
 // How a token is read depends only on the characters from its start onward. The writer relies on
 // that, so nothing here may look behind.
 
-import ./dialect { Code, Dialect, Notation }
+import ./dialect { Dialect, Notation, Quoting, Spelling, is_ascii_letter }
 import ./fields { Piece }
 
 // A code, a quoted section or a bare character, which takes up `size` characters.
 pub data Token { size: Size, pieces: List<Piece> }
 
 // `at` counts the characters before the fault.
-pub type PatternError = unknown_code(UnknownCode)
+pub data PatternError { at: Size, fault: Fault }
 
-pub data UnknownCode { at: Size, code: Text }
+pub type Fault = unknown_code(Text) | unclosed_quote
 
 pub PatternError is Shown {
   fn text(self) -> Text {
-    match self {
-      :unknown_code(unknown) =>
-        "\"{unknown.code}\" at character {unknown.at + 1} isn't a code in this dialect's table"
+    match @fault {
+      :unknown_code(code) => "\"{code}\" at character {@at + 1} isn't in the dialect's table"
+      :unclosed_quote => "the quoting at character {@at + 1} isn't finished"
     }
   }
 }
@@ -27,7 +27,8 @@ pub fn read_pattern(pattern: Str, dialect: Dialect) -> List<Piece> fails Pattern
   chars = pattern.char_list()
   var pieces = List<Piece>(), at = 0
   while at < chars.size {
-    token = first_token(chars[at..], dialect) else fail fault(chars[at..], at, dialect.notation)
+    rest = chars[at..]
+    token = first_token(rest, dialect) else fail PatternError { at, fault: fault(rest, dialect) }
     pieces.extend(token.pieces)
     at += token.size
   }
@@ -40,18 +41,55 @@ pub fn first_token(chars: [Char], dialect: Dialect) -> Token? {
   first = try chars.first()
   if quoted_token(chars, dialect.notation) is some(token) { return token }
   if code_token(chars, dialect) is some(token) { return token }
-  if dialect.notation.reserves(first) { return none }
-  Token { size: 1, pieces: [:literal(first)] }
+  if is_reserved(chars, dialect) { return none }
+  one_literal(1, first)
 }
+
+// Says whether the first character can't be taken as bare text.
+pub fn is_reserved(chars: [Char], dialect: Dialect) -> Bool {
+  dialect.notation.reserves(chars[0]) or starts_with_any(chars, dialect.reserved)
+}
+
+fn one_literal(size: Size, c: Char) -> Token { Token { size, pieces: [:literal(c)] } }
 
 fn quoted_token(chars: [Char], notation: Notation) -> Token? {
   match notation {
-    :percent_code => if chars is ['%', '%', ..] {
-      Token { size: 2, pieces: [:literal('%')] }
-    } else {
-      none
-    }
+    :percent_code => if chars is ['%', '%', ..] { one_literal(2, '%') } else { none }
+    :repeated_letter(quoting) if chars[0] != quoting.opener => none
+    :repeated_letter(:backslash) => one_literal(2, try chars.get(1))
+    :repeated_letter(:brackets) => bracketed_token(chars)
+    :repeated_letter(quoting) => apostrophe_token(chars, quoting)
   }
+}
+
+fn bracketed_token(chars: [Char]) -> Token? {
+  close = try chars.find(']')
+  if close <= 1 { return none }
+  Token { size: close + 1, pieces: chars[1..close].map(c => :literal(c)) }
+}
+
+fn apostrophe_token(chars: [Char], quoting: Quoting) -> Token? {
+  var pieces = List<Piece>(), at = 1
+  loop {
+    c = try chars.get(at)
+    at += 1
+    if c == '\'' {
+      if chars.get(at) != '\'' { break }
+      at += 1
+    }
+
+    pieces.push(:literal(c))
+  }
+
+  // With nothing else between them, the outer two are an apostrophe themselves, and not quotes.
+  outer_pair_counts = if quoting is :java_apostrophes {
+    pieces.is_empty()
+  } else {
+    pieces.all(piece => piece == :literal('\''))
+  }
+
+  if outer_pair_counts { pieces.push(:literal('\'')) }
+  Token { size: at, pieces }
 }
 
 // The longest code wins.
@@ -59,10 +97,20 @@ fn code_token(chars: [Char], dialect: Dialect) -> Token? {
   var longest: Token? = none
   for code in dialect.codes {
     size = prefix_size(chars, code.spelling) else continue
+    if dialect.notation is :repeated_letter(_) and splits_a_run(chars, size) { continue }
+    if starts_with_any(chars[size..], code.not_before) { continue }
     if size > (longest?.size else 0) { longest = Token { size, pieces: code.pieces } }
   }
 
   longest
+}
+
+fn splits_a_run(chars: [Char], at: Size) -> Bool {
+  chars.get(at) is some(next) and is_ascii_letter(next) and chars.get(at - 1) == next
+}
+
+fn starts_with_any(chars: [Char], prefixes: [Spelling]) -> Bool {
+  prefixes.any(prefix => prefix_size(chars, prefix) is not none)
 }
 
 // Returns how many characters the prefix has, if `chars` begins with it.
@@ -76,13 +124,20 @@ fn prefix_size(chars: [Char], prefix: Str) -> Size? {
   size
 }
 
-fn fault(rest: [Char], at: Size, notation: Notation) -> PatternError {
-  size = match notation {
-    // Flags and a width may come before a code's letter.
-    :percent_code => 2 + (rest[1..].find_where(c => not is_flag(c)) else rest.size)
+// Says why no token begins here.
+fn fault(rest: [Char], dialect: Dialect) -> Fault {
+  for reserved in dialect.reserved {
+    if prefix_size(rest, reserved) is not none { return :unknown_code(reserved) }
   }
 
-  :unknown_code(UnknownCode { at, code: Text.from_chars(rest.first_items(size)) })
+  size = match dialect.notation {
+    // Flags and a width may come before a code's letter.
+    :percent_code => 2 + (rest[1..].find_where(c => not is_flag(c)) else rest.size)
+    :repeated_letter(quoting) if rest[0] == quoting.opener => return :unclosed_quote
+    :repeated_letter(_) => rest.find_where(c => c != rest[0]) else rest.size
+  }
+
+  :unknown_code(Text.from_chars(rest.first_items(size)))
 }
 
 fn is_flag(c: Char) -> Bool {

@@ -1,7 +1,9 @@
+import ./dialect { Code }
 import ./fields { field, literals }
+import ./tables/letters { java, unicode }
 import ./tables/strftime { glibc, gnu_date, posix, python }
 
-fn unknown(at: Size, code: Str) -> PatternError { :unknown_code(UnknownCode { at, code }) }
+fn unknown(at: Size, code: Str) -> PatternError { PatternError { at, fault: :unknown_code(code) } }
 
 fn refusal(pattern: Str, dialect: Dialect) -> PatternError? {
   _ = read_pattern(pattern, dialect) catch e { return e }
@@ -20,7 +22,7 @@ test "a flag changes the padding" {
   expect read_pattern("%-d%_m%0e", glibc)
     == [field(:day, :unpadded), field(:month, :space_padded(2)), field(:day, :zero_padded(2))]
 
-  expect read_pattern("%3N%f", gnu_date) fails PatternError.unknown_code(_)
+  expect read_pattern("%3N%f", gnu_date) fails PatternError { at: 3, .. }
   expect read_pattern("%f", python) == read_pattern("%6N", gnu_date)
 }
 
@@ -32,5 +34,45 @@ test "an unknown percent code is refused, with its place in characters" {
   expect refusal("é %-d.", posix) == unknown(2, "%-d")
   expect refusal("%Ey", glibc) == unknown(0, "%Ey")
   expect refusal("%d%", glibc) == unknown(2, "%")
-  expect unknown(2, "%Q").text() == `"%Q" at character 3 isn't a code in this dialect's table`
+  expect unknown(2, "%Q").text() == `"%Q" at character 3 isn't in the dialect's table`
+}
+
+test "a whole run of a letter is one code" {
+  dialect = each(java, unicode)
+  expect read_pattern("dd MMM yyyy", dialect) == read_pattern("%d %b %Y", posix)
+  expect read_pattern("yyyyMMdd", dialect) == read_pattern("%Y%m%d", posix)
+  expect refusal("MM dddd", dialect) == unknown(3, "dddd")
+  expect refusal("ddTHH", dialect) == unknown(2, "T")
+}
+
+test "apostrophes quote text" {
+  dialect = each(java, unicode)
+  expect read_pattern("'o''clock' '' '''d'''", dialect) == literals("o'clock ' 'd'")
+  expect refusal("d 'at''", dialect) == PatternError { at: 2, fault: :unclosed_quote }
+}
+
+test "Java and Unicode differ over a run of apostrophes" {
+  expect read_pattern("''''", java) == literals("'")
+  expect read_pattern("''''", unicode) == literals("''")
+}
+
+test "Java's optional sections are refused" {
+  expect refusal("HH[:mm]", java) == unknown(2, "[")
+  expect read_pattern("'['", java) == read_pattern("[", unicode)
+}
+
+test "brackets and backslashes quote text" {
+  day = Code("D", :day, :unpadded)
+  bracketed = Dialect(:repeated_letter(:brackets), [day])
+  expect read_pattern("[D'[]]D", bracketed) == literals("D'[]") + day.pieces
+  expect refusal(each("[D", "[]"), bracketed) == PatternError { at: 0, fault: :unclosed_quote }
+
+  escaped = Dialect(:repeated_letter(:backslash), [day])
+  expect read_pattern(`\DD\\`, escaped) == literals("D") + day.pieces + literals(`\`)
+  expect refusal(`D\`, escaped) == PatternError { at: 1, fault: :unclosed_quote }
+}
+
+test "Java's padded number can't come straight before another number" {
+  expect read_pattern("ppd HH", java) == read_pattern("%e %H", posix)
+  expect refusal("ppdHH", java) == unknown(0, "pp")
 }
