@@ -5,6 +5,7 @@ import ./fields { Meaning, Piece, Style, field }
 pub type Notation =
   | percent_code              // Each code begins with "%", and "%%" is a percent sign.
   | repeated_letter(Quoting)  // A whole run of one letter is a code, so ASCII letters are quoted.
+  | example_date              // The codes are parts of one date, and there is no way to quote text.
 
 // How a repeated-letter dialect protects text.
 pub table Quoting  | opener: Char {
@@ -76,6 +77,7 @@ fn Notation.allows(self, spelling: Str) -> Bool {
   match self {
     :percent_code => spelling.strip_prefix("%") is some(rest) and rest != "" and rest[0] != '%'
     :repeated_letter(quoting) => not spelling.char_list().has(quoting.opener)
+    :example_date => true
   }
 }
 
@@ -84,6 +86,7 @@ internal fn Notation.reserves(self, c: Char) -> Bool {
   match self {
     :percent_code => c == '%'
     :repeated_letter(quoting) => is_ascii_letter(c) or c == quoting.opener
+    :example_date => false
   }
 }
 

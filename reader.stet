@@ -59,6 +59,7 @@ fn quoted_token(chars: [Char], notation: Notation) -> Token? {
     :repeated_letter(:backslash) => one_literal(2, try chars.get(1))
     :repeated_letter(:brackets) => bracketed_token(chars)
     :repeated_letter(quoting) => apostrophe_token(chars, quoting)
+    :example_date => none
   }
 }
 
@@ -135,6 +136,7 @@ fn fault(rest: [Char], dialect: Dialect) -> Fault {
     :percent_code => 2 + (rest[1..].find_where(c => not is_flag(c)) else rest.size)
     :repeated_letter(quoting) if rest[0] == quoting.opener => return :unclosed_quote
     :repeated_letter(_) => rest.find_where(c => c != rest[0]) else rest.size
+    :example_date => panic("an example date is only refused for a reserved spelling")
   }
 
   :unknown_code(Text.from_chars(rest.first_items(size)))

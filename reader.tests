@@ -1,5 +1,6 @@
 import ./dialect { Code }
 import ./fields { field, literals }
+import ./tables/example_date { go }
 import ./tables/letters { java, unicode }
 import ./tables/strftime { glibc, gnu_date, posix, python }
 
@@ -75,4 +76,18 @@ test "brackets and backslashes quote text" {
 test "Java's padded number can't come straight before another number" {
   expect read_pattern("ppd HH", java) == read_pattern("%e %H", posix)
   expect refusal("ppdHH", java) == unknown(0, "pp")
+}
+
+test "an example date is read by its longest codes" {
+  expect read_pattern("Mon Jan _2 15:04:05 MST 2006", go)
+    == read_pattern("%a %b %e %T %Z %Y", posix)
+  expect read_pattern("2006-01-02T15:04:05.000Z07:00", go)
+    == read_pattern("yyyy-MM-dd'T'HH:mm:ss.SSSXXX", java)
+}
+
+test "what follows decides whether Go sees a code" {
+  expect read_pattern("Janet's Month", go) == literals("Janet's Month")
+  expect read_pattern("_2006", go) == read_pattern("_%Y", posix)
+  expect read_pattern("02.01", go) == read_pattern("%d.%m", posix)
+  expect refusal("05.0000000000", go) == unknown(2, ".0000000000")
 }
