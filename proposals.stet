@@ -1,0 +1,84 @@
+// Suggests ways to write the last piece of a list, best first. Nothing here has to be right for a
+// translation to be safe, since the writer reads each suggestion back before it uses it.
+
+import ./dialect { Code, Dialect, Quoting }
+import ./fields { Piece }
+import ./outcome { Outcome }
+import ./reader { first_token }
+
+// One token, which accounts for as many of the last pieces as it has outcomes.
+pub data Proposal { spelling: List<Char>, outcomes: List<Outcome> }
+
+pub fn proposals(pieces: [Piece], dialect: Dialect) -> List<Proposal> {
+  :literal(c) = pieces[pieces.size - 1] else return code_proposals(pieces, dialect)
+  literal_proposals(c, pieces, dialect) + code_proposals(pieces, dialect)
+}
+
+// A code for one piece comes before a shorthand, so "%Y-%m-%d" isn't written as "%F".
+fn code_proposals(pieces: [Piece], dialect: Dialect) -> List<Proposal> {
+  dialect.codes.filter_map(code => propose_code(code, pieces)).sorted_by(each => each.outcomes.size)
+}
+
+fn propose_code(code: Code, pieces: [Piece]) -> Proposal? {
+  if not pieces.ends_with(code.pieces) { return none }
+  Proposal { spelling: code.spelling.char_list(), outcomes: code.pieces.map(piece => :kept(piece)) }
+}
+
+fn literal_proposals(c: Char, pieces: [Piece], dialect: Dialect) -> List<Proposal> {
+  bare = Proposal { spelling: [c], outcomes: [:kept(:literal(c))] }
+
+  match dialect.notation {
+    :percent_code if c == '%' => [Proposal { ..bare, spelling: ['%', '%'] }]
+    :percent_code | :example_date => [bare]
+    :repeated_letter(quoting) if needs_quoting(c, dialect) => [
+      quoted(last_phrase(pieces, quoting, dialect), quoting),
+    ]
+    :repeated_letter(quoting) => [bare, quoted([:literal(c)], quoting)]
+  }
+}
+
+fn needs_quoting(c: Char, dialect: Dialect) -> Bool {
+  dialect.notation.reserves(c) or first_token([c], dialect)?.pieces != [:literal(c)]
+}
+
+// Returns the last pieces that go in one pair of quotes, as in 'de la'. Two pairs can't touch,
+// since 'a''b' has an apostrophe in it, so a phrase reaches across any field that will be dropped.
+fn last_phrase(pieces: [Piece], quoting: Quoting, dialect: Dialect) -> [Piece] {
+  var start = pieces.size - 1
+  if quoting is :backslash { return pieces[start..] }
+
+  for at in reverse 0..pieces.size - 1 {
+    match pieces[at] {
+      :literal(']') if quoting is :brackets => break
+      :literal(c) => if needs_quoting(c, dialect) { start = at }
+      :field(_) => if not code_proposals(pieces[..at + 1], dialect).is_empty() { break }
+    }
+  }
+
+  pieces[start..]
+}
+
+fn quoted(phrase: [Piece], quoting: Quoting) -> Proposal {
+  text = phrase.filter_map(piece => if piece is :literal(c) { c } else { none })
+
+  Proposal {
+    spelling: quote(text, quoting),
+    outcomes: phrase.map(piece => if piece is :literal(_) {
+      :kept(piece)
+    } else {
+      :dropped(piece)
+    }),
+  }
+}
+
+fn quote(text: [Char], quoting: Quoting) -> List<Char> {
+  match quoting {
+    :backslash => ['\\'] + text
+    :brackets => ['['] + text + [']']
+    :apostrophes | :java_apostrophes => {
+      doubled = text.flat_map(c => if c == '\'' { [c, c] } else { [c] })
+      stands_alone = text.all(c => c == '\'') and (quoting is :apostrophes or text.size == 1)
+      if stands_alone { doubled } else { ['\''] + doubled + ['\''] }
+    }
+  }
+}
