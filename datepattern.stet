@@ -4,7 +4,9 @@ pub module
 
 import ./dialect
 import ./fields
+import ./losses
 import ./reader
+import ./writer
 
 pub type Piece = fields.Piece
 pub type Field = fields.Field
@@ -24,6 +26,24 @@ pub type TableError = dialect.TableError
 
 pub type PatternError = reader.PatternError
 pub type Fault = reader.Fault
+
+pub type Loss = losses.Loss
+pub type Cause = losses.Cause
+
+pub type Translation {
+  pub readonly pattern: Text,
+  // What the target couldn't express.
+  pub readonly losses: List<Loss>,
+}
+
+// Says whether the new pattern reads back as the same fields and literals as the old one.
+pub fn Translation.is_exact(self) -> Bool { @losses.is_empty() }
+
+// Rewrites a pattern in another dialect. It only fails if the pattern isn't valid in its own.
+pub fn translate(pattern: Str, from: Dialect, to: Dialect) -> Translation fails PatternError {
+  written = writer.write_pattern(parse(pattern, from), to)
+  Translation { pattern: written.pattern, losses: losses.find_losses(written.outcomes, to) }
+}
 
 // Returns the fields and the literal characters that a pattern stands for.
 pub fn parse(pattern: Str, from: Dialect) -> List<Piece> fails PatternError {
