@@ -55,3 +55,39 @@ test "dropped text is reported a run at a time" {
     == [:dropped_text("123"), :dropped_text("5")]
   expect report("Q1", posix, go) == ["Q", `left out the text "1", which the target would misread`]
 }
+
+fn roughly(pattern: Str, from: Dialect, to: Dialect) -> Text? {
+  translation = translate(pattern, from, to)
+  if translation.is_exact() { none } else { translation.pattern }
+}
+
+test "the nearest field stands in for one that the target lacks" {
+  expect report("%e", posix, unicode) == [
+    "d",
+    "replaced the day of the month (space-padded to 2) with the day of the month (unpadded), since the target has no code for it",
+  ]
+
+  expect roughly("M/d/y H:mm", java, posix) == "%m/%d/%Y %H:%M"
+  expect roughly("LLLL, MMMMM, EEEEE", unicode, go) == "January, Jan, Mon"
+  expect roughly("%^B %P", glibc, java) == "MMMM a"
+  expect roughly("QQQ", java, gnu_date) == "%q"
+}
+
+test "a fraction and an offset keep as much as they can" {
+  expect roughly("ss.SSS", java, python) == "%S.%f"
+  expect roughly("05.999999Z07:00", go, gnu_date) == "%S.%6N%:z"
+  expect roughly("X", java, go) == "Z0700"
+  expect roughly("-07 -07:00:00", go, java) == "x xxx"
+}
+
+test "another convention for the same thing may stand in, but another thing may not" {
+  expect roughly("%G-W%V-%u", posix, java) == "YYYY-'W'ww-e"
+  expect roughly("kk KK VV", java, posix) == "%H %I %Z"
+  expect roughly("%G|%C|%s", glibc, go) == "||"
+}
+
+test "a field that would merge with the next gives way to a stand-in" {
+  expect roughly("%-m%-S", glibc, go) == "015"
+  expect roughly("%bth", glibc, go) == "Januaryth"
+  expect translate("%bth", glibc, go).losses is [:replaced_field(_, _, :neighbors)]
+}

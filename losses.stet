@@ -7,6 +7,7 @@ import ./outcome { Outcome }
 pub type Loss =
   | dropped_text(Text)  // The target would have taken it for a code, and couldn't quote it.
   | dropped_field(Field, Cause)
+  | replaced_field(Field, Field, Cause)  // The one that was wanted, and the one that was written.
 
 pub table Cause | explanation: Str {
   unsupported   | "the target has no code for it"
@@ -18,6 +19,8 @@ pub Loss is Shown {
     match self {
       :dropped_text(text) => "left out the text \"{text}\", which the target would misread"
       :dropped_field(wanted, cause) => "left out {wanted}, since {cause.explanation}"
+      :replaced_field(wanted, written, cause) =>
+        "replaced {wanted} with {written}, since {cause.explanation}"
     }
   }
 }
@@ -28,6 +31,8 @@ pub fn find_losses(outcomes: [Outcome], target: Dialect) -> List<Loss> {
   for at, outcome in outcomes {
     match outcome {
       :kept(_) => {}
+      :replaced(wanted, written) =>
+        losses.push(:replaced_field(wanted, written, cause(wanted, target)))
       :dropped(:field(wanted)) => losses.push(:dropped_field(wanted, cause(wanted, target)))
       :dropped(:literal(c)) => {
         continues = outcomes.get(at - 1) is some(:dropped(:literal(_)))

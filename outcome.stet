@@ -1,18 +1,21 @@
 // What became of each piece of a pattern when it was written in another dialect.
 
-import ./fields { Piece }
+import ./fields { Field, Piece }
 
-pub type Outcome = kept(Piece) | dropped(Piece)
+// Only a field can be replaced, and only by a field. The one that was wanted comes first.
+pub type Outcome = kept(Piece) | replaced(Field, Field) | dropped(Piece)
 
 pub fn Outcome.wanted(self) -> Piece {
   match self {
     :kept(piece) | :dropped(piece) => piece
+    :replaced(wanted, _) => :field(wanted)
   }
 }
 
 pub fn Outcome.written(self) -> Piece? {
   match self {
     :kept(piece) => piece
+    :replaced(_, written) => :field(written)
     :dropped(_) => none
   }
 }

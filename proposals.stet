@@ -5,6 +5,7 @@ import ./dialect { Code, Dialect, Quoting }
 import ./fields { Piece }
 import ./outcome { Outcome }
 import ./reader { first_token }
+import ./stand_ins { Distance, can_stand_in, distance, exact }
 
 // One token, which accounts for as many of the last pieces as it has outcomes.
 pub data Proposal { spelling: List<Char>, outcomes: List<Outcome> }
@@ -14,14 +15,38 @@ pub fn proposals(pieces: [Piece], dialect: Dialect) -> List<Proposal> {
   literal_proposals(c, pieces, dialect) + code_proposals(pieces, dialect)
 }
 
-// A code for one piece comes before a shorthand, so "%Y-%m-%d" isn't written as "%F".
+// Exact codes come first, and then stand-ins from the nearest. Among equals, a code for one piece
+// comes before a shorthand, so "%Y-%m-%d" isn't written as "%F".
 fn code_proposals(pieces: [Piece], dialect: Dialect) -> List<Proposal> {
-  dialect.codes.filter_map(code => propose_code(code, pieces)).sorted_by(each => each.outcomes.size)
+  found = dialect.codes.filter_map(code => propose_code(code, pieces))
+  found.sorted_by(proposal => (proposal.distance(), proposal.outcomes.size))
 }
 
+fn Proposal.distance(self) -> Distance {
+  if @outcomes.last() is some(:replaced(wanted, written)) {
+    distance(wanted, written)
+  } else {
+    exact
+  }
+}
+
+// A code's last piece may be a stand-in, but any before it have to match.
 fn propose_code(code: Code, pieces: [Piece]) -> Proposal? {
-  if not pieces.ends_with(code.pieces) { return none }
-  Proposal { spelling: code.spelling.char_list(), outcomes: code.pieces.map(piece => :kept(piece)) }
+  leading = code.pieces[..code.pieces.size - 1]
+  last = try outcome_of(pieces[pieces.size - 1], code.pieces[leading.size])
+  if not pieces[..pieces.size - 1].ends_with(leading) { return none }
+  Proposal {
+    spelling: code.spelling.char_list(),
+    outcomes: leading.map(piece => Outcome.kept(piece)) + [last],
+  }
+}
+
+fn outcome_of(wanted: Piece, offered: Piece) -> Outcome? {
+  match (wanted, offered) {
+    _ if offered == wanted => :kept(wanted)
+    (:field(a), :field(b)) if can_stand_in(a, b) => :replaced(a, b)
+    else => none
+  }
 }
 
 fn literal_proposals(c: Char, pieces: [Piece], dialect: Dialect) -> List<Proposal> {

@@ -1,0 +1,94 @@
+// Decides which field may stand in for one that can't be written, and which is nearest.
+
+import ./fields { Field, Length, Meaning, OffsetLayout, Style }
+
+// Meanings that count the same thing by different conventions have the same family. A week-based
+// year isn't in the calendar year's, since that swap is the very mix-up that callers are warned of.
+table family(meaning: Meaning) -> Meaning {
+  :local_week_year                       => :iso_week_year
+  :local_week or :week_from_sunday or :week_from_monday => :iso_week
+  :weekday_from_sunday or :local_weekday => :iso_weekday
+  :hour_1_to_24                          => :hour_0_to_23
+  :hour_0_to_11                          => :hour_1_to_12
+  :zone_id                               => :zone
+  else                                   => meaning
+}
+
+pub fn can_stand_in(wanted: Field, offered: Field) -> Bool {
+  offered != wanted and family(offered.meaning) == family(wanted.meaning)
+}
+
+// Lower is nearer. Any style of the same meaning is nearer than another meaning.
+pub fn distance(wanted: Field, offered: Field) -> Distance {
+  (
+    offered.meaning != wanted.meaning,
+    style_distance(wanted.style, offered.style),
+    places_apart(wanted.style, offered.style),
+  )
+}
+
+pub type Distance = (Bool, Int, Int)
+
+pub const exact: Distance = (false, 0, 0)
+
+fn style_distance(wanted: Style, offered: Style) -> Int {
+  if offered == wanted { return 0 }
+
+  match (wanted, offered) {
+    (:space_padded(_) | :ordinal, :unpadded) => 1
+    (_, :zero_padded(_)) if is_number(wanted) => 2
+    (:places(_), :places(_)) | (:trimmed_places(_), :trimmed_places(_)) => 1
+    (:offset(a), :offset(b)) | (:offset_or_z(a), :offset_or_z(b)) => 2 * layout_distance(a, b)
+    (:offset(a), :offset_or_z(b)) | (:offset_or_z(a), :offset(b)) => 2 * layout_distance(a, b) + 1
+    _ if is_number(wanted) and is_number(offered) => 3
+    _ => name_distance(wanted, offered) else unrelated
+  }
+}
+
+const unrelated = 10
+
+fn is_number(style: Style) -> Bool {
+  style is :unpadded | :zero_padded(_) | :space_padded(_) | :ordinal
+}
+
+// The length matters most, and then a plain name is the safest.
+fn name_distance(wanted: Style, offered: Style) -> Int? {
+  length = try name_length(offered)
+  length_distance = if length == try name_length(wanted) {
+    1
+  } else if length is :short {
+    3
+  } else {
+    5
+  }
+
+  length_distance + if offered is :name(_) { 0 } else { 1 }
+}
+
+fn name_length(style: Style) -> Length? {
+  match style {
+    :name(length)
+      | :standalone_name(length)
+      | :upper_case_name(length)
+      | :lower_case_name(length) => length
+    else => none
+  }
+}
+
+// An offset that always shows its minutes is preferred, since many zones need them.
+fn layout_distance(wanted: OffsetLayout, offered: OffsetLayout) -> Int {
+  match (wanted, offered) {
+    _ if offered == wanted => 0
+    (:hours, :optional_minutes) | (:colon_seconds, :colon_minutes) => 1
+    (_, :minutes) => 2
+    (_, :colon_minutes) => 3
+    else => 4
+  }
+}
+
+fn places_apart(wanted: Style, offered: Style) -> Int {
+  match (wanted, offered) {
+    (:places(a) | :trimmed_places(a), :places(b) | :trimmed_places(b)) => (a - b).abs()
+    else => 0
+  }
+}
