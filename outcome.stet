@@ -19,3 +19,7 @@ pub fn Outcome.written(self) -> Piece? {
     :dropped(_) => none
   }
 }
+
+pub fn written_pieces(outcomes: [Outcome]) -> List<Piece> {
+  outcomes.filter_map(outcome => outcome.written())
+}

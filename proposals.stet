@@ -3,14 +3,42 @@
 
 import ./dialect { Code, Dialect, Quoting }
 import ./fields { Piece }
-import ./outcome { Outcome }
+import ./outcome { Outcome, written_pieces }
 import ./reader { first_token }
 import ./stand_ins { Distance, can_stand_in, distance, exact }
 
 // One token, which accounts for as many of the last pieces as it has outcomes.
 pub data Proposal { spelling: List<Char>, outcomes: List<Outcome> }
 
+// Each proposal is judged together with what it leaves for the piece before it. In Go, "_" and an
+// unpadded day can't both be kept, and it's better to pad the day than to drop the "_".
 pub fn proposals(pieces: [Piece], dialect: Dialect) -> List<Proposal> {
+  ways = ways_to_write(pieces, dialect)
+  harms = ways.map(way => way.harm() + harm_to_previous(way, pieces, dialect))
+  harms.sorted_indexes((a, b) => a < b).map(index => ways[index])
+}
+
+const harm_of_dropping = 2
+
+fn Proposal.harm(self) -> Int {
+  if @outcomes.last() is some(:replaced(_, _)) { 1 } else { 0 }
+}
+
+fn harm_to_previous(next: Proposal, pieces: [Piece], dialect: Dialect) -> Int {
+  before = pieces[..pieces.size - next.outcomes.size]
+  if before.is_empty() { return 0 }
+
+  for way in ways_to_write(before, dialect) {
+    token = first_token(way.spelling + next.spelling, dialect)
+    if token?.size == way.spelling.size and token?.pieces == written_pieces(way.outcomes) {
+      return way.harm()
+    }
+  }
+
+  harm_of_dropping
+}
+
+fn ways_to_write(pieces: [Piece], dialect: Dialect) -> List<Proposal> {
   :literal(c) = pieces[pieces.size - 1] else return code_proposals(pieces, dialect)
   literal_proposals(c, pieces, dialect) + code_proposals(pieces, dialect)
 }

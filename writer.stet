@@ -3,7 +3,7 @@
 import ./dialect { Dialect }
 import ./draft { Draft }
 import ./fields { Piece }
-import ./outcome { Outcome }
+import ./outcome { Outcome, written_pieces }
 import ./proposals { proposals }
 
 pub data Written { pattern: Text, outcomes: List<Outcome> }
@@ -21,7 +21,7 @@ pub fn write_pattern(pieces: [Piece], dialect: Dialect) -> Written {
 // Deals with at least the last piece, which is dropped if no way to write it reads back.
 fn write_last(pieces: [Piece], dialect: Dialect, edit draft: Draft) -> List<Outcome> {
   for proposal in proposals(pieces, dialect) {
-    written = proposal.outcomes.filter_map(outcome => outcome.written())
+    written = written_pieces(proposal.outcomes)
     if draft.try_prepend(proposal.spelling, written, dialect) { return proposal.outcomes }
   }
 

@@ -49,6 +49,12 @@ test "a field that would merge with the next is spelled another way" {
   expect rewrite("%Y%y", java) == "uuuuyy"
 }
 
+test "a field leaves room for the piece before it" {
+  expect rewrite("%b%m", java) == "MMMLL"
+  expect rewrite("%Y_%-m_%-d", go) == "2006_1_02"
+  expect rewrite("%d%d", java) == "ddppd"
+}
+
 test "text that Go would take for a field is dropped" {
   expect rewrite("Q1 %Y", go) == "Q 2006"
   expect rewrite("Month %m, week_%Y", go) == "Month 01, week_2006"
