@@ -5,6 +5,7 @@ pub module
 import ./dialect
 import ./fields
 import ./losses
+import ./mix_ups
 import ./reader
 import ./writer
 
@@ -29,11 +30,14 @@ pub type Fault = reader.Fault
 
 pub type Loss = losses.Loss
 pub type Cause = losses.Cause
+pub type MixUp = mix_ups.MixUp
 
 pub type Translation {
   pub readonly pattern: Text,
   // What the target couldn't express.
   pub readonly losses: List<Loss>,
+  // What looks like a mistake in the old pattern. It's translated as it stands, and not corrected.
+  pub readonly mix_ups: List<MixUp>,
 }
 
 // Says whether the new pattern reads back as the same fields and literals as the old one.
@@ -41,8 +45,14 @@ pub fn Translation.is_exact(self) -> Bool { @losses.is_empty() }
 
 // Rewrites a pattern in another dialect. It only fails if the pattern isn't valid in its own.
 pub fn translate(pattern: Str, from: Dialect, to: Dialect) -> Translation fails PatternError {
-  written = writer.write_pattern(parse(pattern, from), to)
-  Translation { pattern: written.pattern, losses: losses.find_losses(written.outcomes, to) }
+  pieces = parse(pattern, from)
+  written = writer.write_pattern(pieces, to)
+
+  Translation {
+    pattern: written.pattern,
+    losses: losses.find_losses(written.outcomes, to),
+    mix_ups: mix_ups.find_mix_ups(pieces),
+  }
 }
 
 // Returns the fields and the literal characters that a pattern stands for.

@@ -91,3 +91,10 @@ test "a field that would merge with the next gives way to a stand-in" {
   expect roughly("%bth", glibc, go) == "Januaryth"
   expect translate("%bth", glibc, go).losses is [:replaced_field(_, _, :neighbors)]
 }
+
+test "a mix-up is reported whether or not the translation is exact" {
+  exact = translate("YYYY-MM-dd", java, unicode)
+  expect exact.is_exact() and exact.pattern == "YYYY-MM-dd"
+  expect exact.mix_ups == [:week_year_with_month]
+  expect translate("YYYY-MM-dd", java, each(posix, go)).mix_ups == [:week_year_with_month]
+}

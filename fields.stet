@@ -71,6 +71,10 @@ pub type Style =
   | offset_or_z(OffsetLayout)  // UTC is shown as "Z".
   | standard                   // For a meaning that's only ever shown one way.
 
+internal fn Style.is_number(self) -> Bool {
+  self is :unpadded | :zero_padded(_) | :space_padded(_) | :ordinal
+}
+
 pub data Field { meaning: Meaning, style: Style }
 
 // A pattern is a list of these. Text is kept a character at a time, so that two patterns which say

@@ -36,20 +36,16 @@ fn style_distance(wanted: Style, offered: Style) -> Int {
 
   match (wanted, offered) {
     (:space_padded(_) | :ordinal, :unpadded) => 1
-    (_, :zero_padded(_)) if is_number(wanted) => 2
+    (_, :zero_padded(_)) if wanted.is_number() => 2
     (:places(_), :places(_)) | (:trimmed_places(_), :trimmed_places(_)) => 1
     (:offset(a), :offset(b)) | (:offset_or_z(a), :offset_or_z(b)) => 2 * layout_distance(a, b)
     (:offset(a), :offset_or_z(b)) | (:offset_or_z(a), :offset(b)) => 2 * layout_distance(a, b) + 1
-    _ if is_number(wanted) and is_number(offered) => 3
+    _ if wanted.is_number() and offered.is_number() => 3
     _ => name_distance(wanted, offered) else unrelated
   }
 }
 
 const unrelated = 10
-
-fn is_number(style: Style) -> Bool {
-  style is :unpadded | :zero_padded(_) | :space_padded(_) | :ordinal
-}
 
 // The length matters most, and then a plain name is the safest.
 fn name_distance(wanted: Style, offered: Style) -> Int? {

@@ -1,0 +1,84 @@
+// Finds fields that are valid, but probably aren't what the pattern's author meant.
+
+import ./fields { Field, Meaning, Piece }
+
+pub table MixUp           | explanation: Str {
+  week_year_with_month    | "a week-based year is used with a calendar month, so dates near New Year will show the wrong year"
+  week_year_with_day      | "a week-based year is used with a calendar day or quarter, so dates near New Year will show the wrong year"
+  calendar_year_with_week | "a calendar year is used with a week number that belongs to a week-based year"
+  day_of_year_with_month  | "the day of the year is used with a month, where the day of the month was probably meant"
+  minute_in_date          | "a minute stands in a date, where the month was probably meant"
+  month_in_time           | "a month stands in a time, where the minute was probably meant"
+  fraction_without_second | "a fraction follows the minute, where the second was probably meant"
+  hour_12_without_am_pm   | "a 12-hour clock has no AM/PM marker, so morning and evening look the same"
+  hour_24_with_am_pm      | "a 24-hour clock has an AM/PM marker"
+  no_fields               | "the pattern is only text, so it may be in another dialect"
+}
+
+pub MixUp is Shown {
+  fn text(self) -> Text { @explanation }
+}
+
+pub fn find_mix_ups(pieces: [Piece]) -> List<MixUp> {
+  MixUp.all.filter(mix_up => applies(mix_up, pieces))
+}
+
+const week_years: List<Meaning> = [:iso_week_year, :local_week_year]
+const hours_12: List<Meaning> = [:hour_1_to_12, :hour_0_to_11]
+const hours_24: List<Meaning> = [:hour_0_to_23, :hour_1_to_24]
+const hours = hours_12 + hours_24
+
+fn applies(mix_up: MixUp, pieces: [Piece]) -> Bool {
+  match mix_up {
+    // A locale's own date layout has a month in it.
+    :week_year_with_month =>
+      has(pieces, week_years) and has(pieces, [:month, :local_date, :local_date_time])
+    :week_year_with_day => has(pieces, week_years)
+      and has(pieces, [:day, :day_of_year, :quarter])
+      and not applies(:week_year_with_month, pieces)
+    :calendar_year_with_week =>
+      has(pieces, [:year]) and has(pieces, [:iso_week, :local_week]) and not has(pieces, week_years)
+    :day_of_year_with_month =>
+      has(pieces, [:day_of_year]) and has(pieces, [:month]) and not has(pieces, [:day])
+    :minute_in_date => has_minute_in_date(pieces)
+    :month_in_time => has_month_in_time(pieces)
+    :fraction_without_second =>
+      has(pieces, [:fraction]) and has(pieces, [:minute]) and not has(pieces, [:second])
+    :hour_12_without_am_pm => has(pieces, hours_12) and not has(pieces, [:am_pm])
+    :hour_24_with_am_pm =>
+      has(pieces, hours_24) and has(pieces, [:am_pm]) and not has(pieces, hours_12)
+    :no_fields => not pieces.is_empty() and pieces.all(piece => piece is :literal(_))
+  }
+}
+
+fn has(pieces: [Piece], meanings: [Meaning]) -> Bool {
+  pieces.any(piece => piece is :field(found) and meanings.has(found.meaning))
+}
+
+// As in "yyyy-mm-dd": a minute that's next to a part of a date, and to no part of a time.
+fn has_minute_in_date(pieces: [Piece]) -> Bool {
+  meanings = pieces.filter_map(piece => if piece is :field(found) { found.meaning } else { none })
+  for at, meaning in meanings {
+    if meaning is not :minute { continue }
+    nearby = meanings[max(at - 1, 0)..].first_items(if at == 0 { 2 } else { 3 })
+    if nearby.any(each => each is :year | :day or week_years.has(each))
+        and not nearby.any(each => each is :second or hours.has(each)) {
+      return true
+    }
+  }
+
+  false
+}
+
+// As in "HH:MM" and "MM:ss".
+fn has_month_in_time(pieces: [Piece]) -> Bool {
+  for at in 0..pieces.size {
+    [:field(left), :literal(':'), :field(right), ..] = pieces[at..] else continue
+    if hours.has(left.meaning) and is_month_number(right) { return true }
+    if is_month_number(left) and right.meaning is :second { return true }
+  }
+
+  false
+}
+
+fn is_month_number(field: Field) -> Bool { field.meaning is :month and field.style.is_number() }

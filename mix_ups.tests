@@ -1,0 +1,40 @@
+import ./fields { Style, field }
+import ./reader { read_pattern }
+import ./tables/letters { java }
+import ./tables/strftime { posix }
+
+fn in_java(pattern: Str) -> List<MixUp> { find_mix_ups(read_pattern(pattern, java)) }
+fn in_posix(pattern: Str) -> List<MixUp> { find_mix_ups(read_pattern(pattern, posix)) }
+
+test "a week-based year with a month is a mix-up, even beside a calendar year" {
+  expect in_java(each("YYYY-MM-dd", "MMMM 'of' YY", "LLL Y")) == [:week_year_with_month]
+  expect in_posix(each("%G-%m", "%g %D", "%G-W%V (%F)", "%G %x")) == [:week_year_with_month]
+}
+
+test "that holds in any style, whatever surrounds them" (around: List<Piece>, a: Style, b: Style) {
+  year = field(each(:iso_week_year, :local_week_year), a)
+  month = field(:month, b)
+  expect find_mix_ups([year] + around + [month]).has(:week_year_with_month)
+  expect find_mix_ups(around + [month, year]).has(:week_year_with_month)
+}
+
+test "each other slip is named" {
+  expect in_java("YYYY-DDD") == [:week_year_with_day]
+  expect in_posix("%Y-W%V") == [:calendar_year_with_week]
+  expect in_java("yyyy-MM-DD") == [:day_of_year_with_month]
+  expect in_java(each("yyyy-mm-dd HH:mm", "mm/dd", "HH:mm dd.mm")) == [:minute_in_date]
+  expect in_java(each("yyyy-MM-dd HH:MM", "MM:ss")) == [:month_in_time]
+  expect in_java("HH:mm:SS") == [:fraction_without_second]
+  expect in_java("hh:mm") == [:hour_12_without_am_pm]
+  expect in_java("HH:mm a") == [:hour_24_with_am_pm]
+  expect in_posix("dd MMM yyyy") == [:no_fields]
+}
+
+test "ordinary patterns draw no warning" {
+  expect in_java(
+    each("", "yyyy-MM-dd'T'HH:mm:ss.SSSXXX", "YYYY-'W'ww-e", "h:mm a, d MMM", "yyyy-DDD")
+  ) == []
+  expect in_java(each("HH:mm dd.MM.yyyy", "dd mm:ss", "'YYYY'-MM", "mm", "dd/MMM/yyyy:HH:mm:ss"))
+    == []
+  expect in_posix(each("%G-W%V-%u", "%Y week %U", "%c", "%I:%M %p (%H:%M)")) == []
+}
