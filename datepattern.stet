@@ -43,6 +43,11 @@ pub type Translation {
 // Says whether the new pattern reads back as the same fields and literals as the old one.
 pub fn Translation.is_exact(self) -> Bool { @losses.is_empty() }
 
+// Every loss and then every mix-up, in words.
+pub fn Translation.warnings(self) -> List<Text> {
+  @losses.map(loss => loss.text()) + @mix_ups.map(mix_up => mix_up.text())
+}
+
 // Rewrites a pattern in another dialect. It only fails if the pattern isn't valid in its own.
 pub fn translate(pattern: Str, from: Dialect, to: Dialect) -> Translation fails PatternError {
   pieces = parse(pattern, from)
@@ -53,6 +58,24 @@ pub fn translate(pattern: Str, from: Dialect, to: Dialect) -> Translation fails 
     losses: losses.find_losses(written.outcomes, to),
     mix_ups: mix_ups.find_mix_ups(pieces),
   }
+}
+
+// Holds the translation that `translate_strict` wouldn't return.
+pub data HasWarnings { translation: Translation }
+
+pub HasWarnings is Shown {
+  fn text(self) -> Text { @translation.warnings().join("; ") }
+}
+
+// Returns just the new pattern, and fails if there's any warning. Use it where nobody reads them.
+pub fn translate_strict(pattern: Str, from: Dialect, to: Dialect) -> Text
+    fails PatternError | HasWarnings {
+  translation = translate(pattern, from, to)
+  if not (translation.is_exact() and translation.mix_ups.is_empty()) {
+    fail HasWarnings { translation }
+  }
+
+  translation.pattern
 }
 
 // Returns the fields and the literal characters that a pattern stands for.

@@ -98,3 +98,18 @@ test "a mix-up is reported whether or not the translation is exact" {
   expect exact.mix_ups == [:week_year_with_month]
   expect translate("YYYY-MM-dd", java, each(posix, go)).mix_ups == [:week_year_with_month]
 }
+
+test "warnings are the losses and then the mix-ups" {
+  expect translate("%d %b %Y", posix, java).warnings() == []
+  expect translate("hh 'o1'", java, go).warnings() == [
+    `left out the text "1", which the target would misread`,
+    "a 12-hour clock has no AM/PM marker, so morning and evening look the same",
+  ]
+}
+
+test "a strict translation fails on any warning" {
+  expect translate_strict("%d %b %Y", posix, java) == "dd MMM yyyy"
+  expect translate_strict("%e", posix, unicode) fails HasWarnings { .. }
+  expect translate_strict("YYYY-MM", java, unicode) fails HasWarnings { .. }
+  expect translate_strict("%Q", posix, java) fails PatternError { .. }
+}
