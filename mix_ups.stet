@@ -24,18 +24,19 @@ pub fn find_mix_ups(pieces: [Piece]) -> List<MixUp> {
 }
 
 const week_years: List<Meaning> = [:iso_week_year, :local_week_year]
+
+// A locale's own date layout has a month in it.
+const months: List<Meaning> = [:month, :local_date, :local_date_time]
 const hours_12: List<Meaning> = [:hour_1_to_12, :hour_0_to_11]
 const hours_24: List<Meaning> = [:hour_0_to_23, :hour_1_to_24]
 const hours = hours_12 + hours_24
 
 fn applies(mix_up: MixUp, pieces: [Piece]) -> Bool {
   match mix_up {
-    // A locale's own date layout has a month in it.
-    :week_year_with_month =>
-      has(pieces, week_years) and has(pieces, [:month, :local_date, :local_date_time])
+    :week_year_with_month => has(pieces, week_years) and has(pieces, months)
     :week_year_with_day => has(pieces, week_years)
       and has(pieces, [:day, :day_of_year, :quarter])
-      and not applies(:week_year_with_month, pieces)
+      and not has(pieces, months)
     :calendar_year_with_week =>
       has(pieces, [:year]) and has(pieces, [:iso_week, :local_week]) and not has(pieces, week_years)
     :day_of_year_with_month =>

@@ -29,7 +29,7 @@ fn harm_to_previous(next: Proposal, pieces: [Piece], dialect: Dialect) -> Int {
   if before.is_empty() { return 0 }
 
   for way in ways_to_write(before, dialect) {
-    token = first_token(way.spelling + next.spelling, dialect)
+    token = first_token(way.spelling + copy next.spelling, dialect)
     if token?.size == way.spelling.size and token?.pieces == written_pieces(way.outcomes) {
       return way.harm()
     }
