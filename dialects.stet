@@ -13,7 +13,7 @@ pub const posix: Dialect = strftime.posix
 // strftime on Linux, which adds %k, %l, %P, %s, and flags such as the one in %-d.
 pub const glibc: Dialect = strftime.glibc
 
-// Python's datetime.strftime on Linux, which adds %f to glibc's codes.
+// Python's datetime.strftime on Linux, which adds %f to glibc's codes, and has no %s.
 pub const python: Dialect = strftime.python
 
 // The GNU date command, which adds %N, %q and %:z to glibc's codes.

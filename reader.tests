@@ -27,6 +27,10 @@ test "a flag changes the padding" {
   expect read_pattern("%f", python) == read_pattern("%6N", gnu_date)
 }
 
+test "Python's table leaves out the codes that ignore a datetime's zone" {
+  expect read_pattern(each("%s", "%^Z"), python) fails PatternError { at: 0, .. }
+}
+
 test "a shorthand is read as what it stands for" {
   expect read_pattern("%F %T", posix) == read_pattern("%Y-%m-%d %H:%M:%S", posix)
 }

@@ -5,7 +5,7 @@ import ../fields { Meaning, Piece, Style, Width, field }
 
 pub const posix = percent_dialect(posix_codes())
 pub const glibc = percent_dialect(glibc_codes())
-pub const python = percent_dialect(glibc_codes() + [Code("%f", :fraction, :places(6))])
+pub const python = percent_dialect(python_codes())
 pub const gnu_date = percent_dialect(glibc_codes() + gnu_date_codes())
 
 fn percent_dialect(take codes: List<Code>) -> Dialect {
@@ -88,6 +88,12 @@ fn with_flags(code: Code) -> List<Code> {
     :name(length) => [Code("%^{letter}", plain.meaning, :upper_case_name(length))]
     else => []
   }
+}
+
+fn python_codes() -> List<Code> {
+  // Python hands these two to the C library, which uses the machine's zone and not the datetime's.
+  from_glibc = glibc_codes().filter(code => code.spelling != "%s" and code.spelling != "%^Z")
+  from_glibc + [Code("%f", :fraction, :places(6))]
 }
 
 fn gnu_date_codes() -> List<Code> {

@@ -1,0 +1,86 @@
+// Prints, as lines of JSON, patterns and what each dialect's real formatter should make of them.
+import datepattern { Dialect, parse, translate }
+import json { Json }
+import random
+import datepattern/dialects
+import ./model { samples }
+
+data Batch {
+  dialect: Text,
+  zone_id: Text,
+  seconds: Int,
+  nanoseconds: Int,
+  patterns: List<Text>,
+  expected: List<Text>,
+}
+
+Batch is Json
+
+const included: List<(Text, Dialect)> = [
+  ("posix", dialects.posix),
+  ("glibc", dialects.glibc),
+  ("python", dialects.python),
+  ("gnu_date", dialects.gnu_date),
+  ("unicode", dialects.unicode),
+  ("java", dialects.java),
+  ("go", dialects.go),
+]
+
+// Text that some dialect treats specially, or that's close to one of its codes.
+const marks = `'|''|'at'|'o''clock'|%%|%|[|]|#|{|\| |_|.|,|-|:`
+const fragments = "é|T|Z|d|f|uary|day|Jan|Mon|MST|P|M|0|00000|1|2|5|6|7|9|99999"
+const awkward: List<Text> = "{marks}|{fragments}".split('|').map(part => "{part}")
+
+// Returns each of the dialect's codes, and the random jumbles of codes and text that it accepts.
+fn valid_patterns(dialect: Dialect, edit rng: random.Rng, tries: Int) -> List<Text> {
+  var patterns = dialect.codes.map(code => "{code.spelling}")
+  for _ in 0..tries {
+    var pattern = ""
+    for _ in 0..=rng.below(7) {
+      if rng.below(2) == 0 {
+        pattern.add(dialect.codes[rng.below(dialect.codes.size)].spelling)
+      } else {
+        pattern.add(awkward[rng.below(awkward.size)])
+      }
+    }
+
+    _ = parse(pattern, dialect) catch _ { continue }
+    patterns.push(pattern)
+  }
+
+  patterns
+}
+
+fn main() {
+  var rng = random.new(1)
+  for (name, target) in included {
+    // Each pattern is paired with the pieces that it should print. For an exact translation, those
+    // are the source's.
+    var cases =
+      valid_patterns(target, edit rng, 10_000).map(pattern => (pattern, parse(pattern, target)))
+    for (_, source) in included {
+      for pattern in valid_patterns(source, edit rng, 2_000) {
+        translation = translate(pattern, source, target)
+        pieces = if translation.is_exact() {
+          parse(pattern, source)
+        } else {
+          parse(translation.pattern, target)
+        }
+
+        cases.push((translation.pattern, pieces))
+      }
+    }
+
+    for usual in samples {
+      sample = if name == "unicode" { usual.as_icu_names_it() } else { usual }
+      Console.print(json.encode(Batch {
+        dialect: name,
+        zone_id: sample.zone_id,
+        seconds: sample.number(:unix_seconds),
+        nanoseconds: sample.nanoseconds,
+        patterns: cases.map(((pattern, _)) => pattern),
+        expected: cases.map(((_, pieces)) => sample.print(pieces)),
+      }))
+    }
+  }
+}
