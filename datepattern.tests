@@ -113,3 +113,9 @@ test "a strict translation fails on any warning" {
   expect translate_strict("YYYY-MM", java, unicode) fails HasWarnings { .. }
   expect translate_strict("%Q", posix, java) fails PatternError { .. }
 }
+
+test "a long pattern takes time in proportion to its size" {
+  unit = each("%d at ", "a", " ", "'", "%d", "a%s")
+  translation = translate(unit.repeat(20_000), glibc, each(java, go))
+  expect translation.pattern.size >= 20_000
+}
