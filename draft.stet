@@ -5,7 +5,7 @@
 
 import ./dialect { Dialect }
 import ./fields { Piece }
-import ./reader { first_token }
+import ./reader { first_token, reading }
 
 // The pattern is `buffer[start..]`, and the rest is room to grow.
 pub type Draft { buffer: List<Char>, start: Size } where start <= buffer.size
@@ -17,6 +17,11 @@ pub fn Draft.chars(self) -> [Char] { @buffer[@start..] }
 // Puts a spelling at the front, but only if the dialect reads it there as one token of just these
 // pieces. Returns whether it did.
 pub fn Draft.try_prepend(edit self, spelling: [Char], pieces: [Piece], dialect: Dialect) -> Bool {
+  claim if not result { @chars() == (old self).chars() }
+  claim if result and reading((old self).chars(), dialect) is some(rest) {
+    reading(@chars(), dialect) is some(all) and all == pieces + rest
+  }
+
   @make_room(spelling.size)
   front = @start - spelling.size
   @buffer[front..@start].copy_from(spelling)

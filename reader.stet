@@ -23,10 +23,27 @@ pub PatternError is Shown {
   }
 }
 
+// What a pattern means: the pieces of each token in turn, or none if some part isn't a token.
+pub spec fn reading(chars: [Char], dialect: Dialect) -> [Piece]? {
+  if chars.size == 0 { return [] }
+  if chars.size > 1 << 48 { return none }  // No list that code can hold is so long.
+  token = try first_token(chars, dialect)
+  token.pieces + try reading(chars[token.size..], dialect)
+}
+
 pub fn read_pattern(pattern: Str, dialect: Dialect) -> List<Piece> fails PatternError {
+  spec whole = reading(pattern.char_list(), dialect)
+  claim if succeeds { whole is some(meant) and result == meant } else { whole is none }
+
   chars = pattern.char_list()
   var pieces = List<Piece>(), at = 0
   while at < chars.size {
+    invariant if reading(chars[at..], dialect) is some(left) {
+      whole is some(meant) and meant == pieces + left
+    } else {
+      whole is none
+    }
+
     rest = chars[at..]
     token = first_token(rest, dialect) else fail PatternError { at, fault: fault(rest, dialect) }
     pieces.extend(token.pieces)
@@ -38,6 +55,8 @@ pub fn read_pattern(pattern: Str, dialect: Dialect) -> List<Piece> fails Pattern
 
 // Returns none if the characters don't begin with anything that the dialect knows.
 pub fn first_token(chars: [Char], dialect: Dialect) -> Token? {
+  claim if result is some(token) { 1 <= token.size <= chars.size }
+
   first = try chars.first()
   if quoted_token(chars, dialect.notation) is some(token) { return token }
   if code_token(chars, dialect) is some(token) { return token }
