@@ -1,6 +1,7 @@
 // What became of each piece of a pattern when it was written in another dialect.
 
 import ./fields { Field, Piece }
+import ./stand_ins { can_stand_in }
 
 // Only a field can be replaced, and only by a field. The one that was wanted comes first.
 pub type Outcome = kept(Piece) | replaced(Field, Field) | dropped(Piece)
@@ -21,5 +22,25 @@ pub fn Outcome.written(self) -> Piece? {
 }
 
 pub fn written_pieces(outcomes: [Outcome]) -> List<Piece> {
+  claim result == output_of(outcomes)
+
   outcomes.filter_map(outcome => outcome.written())
+}
+
+pub spec fn output_of(outcomes: [Outcome]) -> [Piece] {
+  outcomes.flat_map(outcome => if outcome.written() is some(piece) { [piece] } else { [] })
+}
+
+// Says that there's one outcome for each piece, in order, and that no stand-in is a stranger.
+pub spec fn accounts_for(outcomes: [Outcome], pieces: [Piece]) -> Bool {
+  outcomes.size == pieces.size and every i, outcome in outcomes {
+    outcome.wanted() == pieces[i]
+      and if outcome is :replaced(wanted, written) { can_stand_in(wanted, written) } else { true }
+  }
+}
+
+// The same for the last pieces, of which there's at least one.
+pub spec fn accounts_for_end(outcomes: [Outcome], pieces: [Piece]) -> Bool {
+  1 <= outcomes.size <= pieces.size
+    and accounts_for(outcomes, pieces[pieces.size - outcomes.size..])
 }

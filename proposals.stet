@@ -1,9 +1,9 @@
-// Suggests ways to write the last piece of a list, best first. Nothing here has to be right for a
-// translation to be safe, since the writer reads each suggestion back before it uses it.
+// Suggests ways to write the last piece of a list, best first. A suggestion's spelling may be wrong
+// for its place, since the writer reads each one back before it uses it.
 
 import ./dialect { Code, Dialect, Quoting }
 import ./fields { Piece }
-import ./outcome { Outcome, written_pieces }
+import ./outcome { Outcome, accounts_for, accounts_for_end, written_pieces }
 import ./reader { first_token }
 import ./stand_ins { Distance, can_stand_in, distance, exact }
 
@@ -13,6 +13,9 @@ pub data Proposal { spelling: List<Char>, outcomes: List<Outcome> }
 // Each proposal is judged together with what it leaves for the piece before it. In Go, "_" and an
 // unpadded day can't both be kept, and it's better to pad the day than to drop the "_".
 pub fn proposals(pieces: [Piece], dialect: Dialect) -> List<Proposal> {
+  require pieces.size > 0
+  claim every proposal in result { accounts_for_end(proposal.outcomes, pieces) }
+
   ways = ways_to_write(pieces, dialect)
   harms = ways.map(way => way.harm() + harm_to_previous(way, pieces, dialect))
   harms.sorted_indexes((a, b) => a < b).map(index => ways[index])
@@ -39,6 +42,9 @@ fn harm_to_previous(next: Proposal, pieces: [Piece], dialect: Dialect) -> Int {
 }
 
 fn ways_to_write(pieces: [Piece], dialect: Dialect) -> List<Proposal> {
+  require pieces.size > 0
+  claim every proposal in result { accounts_for_end(proposal.outcomes, pieces) }
+
   :literal(c) = pieces[pieces.size - 1] else return code_proposals(pieces, dialect)
   literal_proposals(c, pieces, dialect) + code_proposals(pieces, dialect)
 }
@@ -46,6 +52,9 @@ fn ways_to_write(pieces: [Piece], dialect: Dialect) -> List<Proposal> {
 // Exact codes come first, and then stand-ins from the nearest. Among equals, a code for one piece
 // comes before a shorthand, so "%Y-%m-%d" isn't written as "%F".
 fn code_proposals(pieces: [Piece], dialect: Dialect) -> List<Proposal> {
+  require pieces.size > 0
+  claim every proposal in result { accounts_for_end(proposal.outcomes, pieces) }
+
   found = dialect.codes.filter_map(code => propose_code(code, pieces))
   found.sorted_by(proposal => (proposal.distance(), proposal.outcomes.size))
 }
@@ -60,6 +69,9 @@ fn Proposal.distance(self) -> Distance {
 
 // A code's last piece may be a stand-in, but any before it have to match.
 fn propose_code(code: Code, pieces: [Piece]) -> Proposal? {
+  require pieces.size > 0
+  claim if result is some(proposal) { accounts_for_end(proposal.outcomes, pieces) }
+
   leading = code.pieces[..code.pieces.size - 1]
   last = try outcome_of(pieces[pieces.size - 1], code.pieces[leading.size])
   if not pieces[..pieces.size - 1].ends_with(leading) { return none }
@@ -78,6 +90,9 @@ fn outcome_of(wanted: Piece, offered: Piece) -> Outcome? {
 }
 
 fn literal_proposals(c: Char, pieces: [Piece], dialect: Dialect) -> List<Proposal> {
+  require pieces.last() == :literal(c)
+  claim every proposal in result { accounts_for_end(proposal.outcomes, pieces) }
+
   bare = Proposal { spelling: [c], outcomes: [:kept(:literal(c))] }
 
   match dialect.notation {
@@ -97,6 +112,9 @@ fn needs_quoting(c: Char, dialect: Dialect) -> Bool {
 // Returns the last pieces that go in one pair of quotes, as in 'de la'. Two pairs can't touch,
 // since 'a''b' has an apostrophe in it, so a phrase reaches across any field that will be dropped.
 fn last_phrase(pieces: [Piece], quoting: Quoting, dialect: Dialect) -> [Piece] {
+  require pieces.size > 0
+  claim 1 <= result.size <= pieces.size and result == pieces[pieces.size - result.size..]
+
   var start = pieces.size - 1
   if quoting is :backslash { return pieces[start..] }
 
@@ -112,6 +130,8 @@ fn last_phrase(pieces: [Piece], quoting: Quoting, dialect: Dialect) -> [Piece] {
 }
 
 fn quoted(phrase: [Piece], quoting: Quoting) -> Proposal {
+  claim accounts_for(result.outcomes, phrase)
+
   text = phrase.filter_map(piece => if piece is :literal(c) { c } else { none })
 
   Proposal {

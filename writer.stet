@@ -3,14 +3,24 @@
 import ./dialect { Dialect }
 import ./draft { Draft }
 import ./fields { Piece }
-import ./outcome { Outcome, written_pieces }
+import ./outcome { Outcome, accounts_for, accounts_for_end, output_of, written_pieces }
 import ./proposals { proposals }
+import ./reader { reading }
 
 pub data Written { pattern: Text, outcomes: List<Outcome> }
 
 pub fn write_pattern(pieces: [Piece], dialect: Dialect) -> Written {
+  claim accounts_for(result.outcomes, pieces)
+  claim reading(result.pattern.char_list(), dialect) is some(read_back)
+    and read_back == output_of(result.outcomes)
+
   var draft = Draft.new(), backward = List<Outcome>()
   while backward.size < pieces.size {
+    invariant backward.size <= pieces.size
+      and accounts_for(backward.reversed(), pieces[pieces.size - backward.size..])
+    invariant reading(draft.chars(), dialect) is some(so_far)
+      and so_far == output_of(backward.reversed())
+
     outcomes = write_last(pieces[..pieces.size - backward.size], dialect, edit draft)
     backward.append(outcomes.reversed())
   }
@@ -20,6 +30,12 @@ pub fn write_pattern(pieces: [Piece], dialect: Dialect) -> Written {
 
 // Deals with at least the last piece, which is dropped if no way to write it reads back.
 fn write_last(pieces: [Piece], dialect: Dialect, edit draft: Draft) -> List<Outcome> {
+  require pieces.size > 0
+  claim accounts_for_end(result, pieces)
+  claim if reading((old draft).chars(), dialect) is some(rest) {
+    reading(draft.chars(), dialect) is some(all) and all == output_of(result) + rest
+  }
+
   for proposal in proposals(pieces, dialect) {
     written = written_pieces(proposal.outcomes)
     if draft.try_prepend(proposal.spelling, written, dialect) { return proposal.outcomes }
