@@ -6,7 +6,8 @@ import ./dialect
 import ./fields
 import ./losses
 import ./mix_ups
-import ./reader
+import ./outcome { Outcome, accounts_for, output_of }
+import ./reader { reading }
 import ./writer
 
 pub type Piece = fields.Piece
@@ -45,11 +46,20 @@ pub fn Translation.is_exact(self) -> Bool { @losses.is_empty() }
 
 // Every loss and then every mix-up, in words.
 pub fn Translation.warnings(self) -> List<Text> {
+  claim result.size == @losses.size + @mix_ups.size
+
   @losses.map(loss => loss.text()) + @mix_ups.map(mix_up => mix_up.text())
 }
 
 // Rewrites a pattern in another dialect. It only fails if the pattern isn't valid in its own.
 pub fn translate(pattern: Str, from: Dialect, to: Dialect) -> Translation fails PatternError {
+  claim fails == (reading(pattern.char_list(), from) is none)
+  claim if succeeds {
+    reading(pattern.char_list(), from) is some(before)
+      and reading(result.pattern.char_list(), to) is some(after)
+      and is_honest(result, before, after)
+  }
+
   pieces = parse(pattern, from)
   written = writer.write_pattern(pieces, to)
 
@@ -57,6 +67,22 @@ pub fn translate(pattern: Str, from: Dialect, to: Dialect) -> Translation fails 
     pattern: written.pattern,
     losses: losses.find_losses(written.outcomes, to),
     mix_ups: mix_ups.find_mix_ups(pieces),
+  }
+}
+
+// What a translation promises, given what the old pattern and the new one mean.
+spec fn is_honest(translation: Translation, before: [Piece], after: [Piece]) -> Bool {
+  if translation.losses.size == 0 and after != before { return false }
+  if mix_ups.mixes_week_year_and_month(before)
+      and not translation.mix_ups.has(:week_year_with_month) {
+    return false
+  }
+
+  // Each piece is kept, dropped or replaced in its own place, so none is made up or merged.
+  any outcomes: List<Outcome> {
+    accounts_for(outcomes, before)
+      and after == output_of(outcomes)
+      and every outcome in outcomes { losses.is_reported(outcome, translation.losses) }
   }
 }
 
@@ -70,6 +96,12 @@ pub HasWarnings is Shown {
 // Returns just the new pattern, and fails if there's any warning. Use it where nobody reads them.
 pub fn translate_strict(pattern: Str, from: Dialect, to: Dialect) -> Text
     fails PatternError | HasWarnings {
+  claim if succeeds {
+    reading(result.char_list(), to) == reading(pattern.char_list(), from)
+  }
+
+  claim if succeeds { not mix_ups.mixes_week_year_and_month(parse(pattern, from)) }
+
   translation = translate(pattern, from, to)
   if not (translation.is_exact() and translation.mix_ups.is_empty()) {
     fail HasWarnings { translation }
@@ -80,5 +112,17 @@ pub fn translate_strict(pattern: Str, from: Dialect, to: Dialect) -> Text
 
 // Returns the fields and the literal characters that a pattern stands for.
 pub fn parse(pattern: Str, from: Dialect) -> List<Piece> fails PatternError {
+  spec whole = reading(pattern.char_list(), from)
+  claim if succeeds { whole is some(meant) and result == meant } else { whole is none }
+
   reader.read_pattern(pattern, from)
+}
+
+// A translation can't bring in this mix-up unannounced, either.
+pub proof fn new_pattern_is_warned_of(pattern: Str, from: Dialect, to: Dialect) {
+  claim if translate(pattern, from, to) returns translation
+      and reading(translation.pattern.char_list(), to) is some(after)
+      and mix_ups.mixes_week_year_and_month(after) {
+    translation.mix_ups.has(:week_year_with_month)
+  }
 }

@@ -27,6 +27,9 @@ pub Loss is Shown {
 
 // Lists the losses in the pattern's order. Characters that were dropped together make one loss.
 pub fn find_losses(outcomes: [Outcome], target: Dialect) -> List<Loss> {
+  claim result.is_empty() == every outcome in outcomes { outcome is :kept(_) }
+  claim every outcome in outcomes { is_reported(outcome, result) }
+
   var losses = List<Loss>()
   for at, outcome in outcomes {
     match outcome {
@@ -46,6 +49,17 @@ pub fn find_losses(outcomes: [Outcome], target: Dialect) -> List<Loss> {
   }
 
   losses
+}
+
+pub spec fn is_reported(outcome: Outcome, losses: [Loss]) -> Bool {
+  match outcome {
+    :kept(_) => true
+    :replaced(wanted, written) => any loss in losses {
+      loss is :replaced_field(a, b, _) and a == wanted and b == written
+    }
+    :dropped(:field(wanted)) => any loss in losses { loss is :dropped_field(a, _) and a == wanted }
+    :dropped(:literal(_)) => any loss in losses { loss is :dropped_text(_) }
+  }
 }
 
 fn cause(wanted: Field, target: Dialect) -> Cause {

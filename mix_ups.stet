@@ -20,7 +20,15 @@ pub MixUp is Shown {
 }
 
 pub fn find_mix_ups(pieces: [Piece]) -> List<MixUp> {
+  claim if mixes_week_year_and_month(pieces) { result.has(:week_year_with_month) }
+
   MixUp.all.filter(mix_up => applies(mix_up, pieces))
+}
+
+pub spec fn mixes_week_year_and_month(pieces: [Piece]) -> Bool {
+  (any piece in pieces {
+    piece is :field(year) and year.meaning is :iso_week_year | :local_week_year
+  }) and any piece in pieces { piece is :field(month) and month.meaning is :month }
 }
 
 const week_years: List<Meaning> = [:iso_week_year, :local_week_year]
