@@ -28,6 +28,8 @@ fn Proposal.harm(self) -> Int {
 }
 
 fn harm_to_previous(next: Proposal, pieces: [Piece], dialect: Dialect) -> Int {
+  require next.outcomes.size <= pieces.size
+
   before = pieces[..pieces.size - next.outcomes.size]
   if before.is_empty() { return 0 }
 

@@ -65,13 +65,17 @@ pub fn first_token(chars: [Char], dialect: Dialect) -> Token? {
 }
 
 // Says whether the first character can't be taken as bare text.
-pub fn is_reserved(chars: [Char], dialect: Dialect) -> Bool {
+fn is_reserved(chars: [Char], dialect: Dialect) -> Bool {
+  require chars.size > 0
+
   dialect.notation.reserves(chars[0]) or starts_with_any(chars, dialect.reserved)
 }
 
 fn one_literal(size: Size, c: Char) -> Token { Token { size, pieces: [:literal(c)] } }
 
 fn quoted_token(chars: [Char], notation: Notation) -> Token? {
+  require chars.size > 0
+
   match notation {
     :percent_code => if chars is ['%', '%', ..] { one_literal(2, '%') } else { none }
     :repeated_letter(quoting) if chars[0] != quoting.opener => none
@@ -146,6 +150,8 @@ fn prefix_size(chars: [Char], prefix: Str) -> Size? {
 
 // Says why no token begins here.
 fn fault(rest: [Char], dialect: Dialect) -> Fault {
+  require rest.size > 0
+
   for reserved in dialect.reserved {
     if prefix_size(rest, reserved) is not none { return :unknown_code(reserved) }
   }
