@@ -119,3 +119,71 @@ test "a long pattern takes time in proportion to its size" {
   translation = translate(unit.repeat(20_000), glibc, each(java, go))
   expect translation.pattern.size >= 20_000
 }
+
+test "the text that's reported as dropped is just what's missing" (picks: List<u8>) {
+  alphabet = "0123569_.-JanuMoSTPZ ".char_list()
+  text = Text.from_chars(picks.map(n => alphabet[Int(n) % alphabet.size]))
+  translation = translate(text, posix, go)
+  dropped = translation.losses.flat_map(loss => if loss is :dropped_text(lost) {
+    lost.char_list()
+  } else {
+    []
+  })
+
+  expect (translation.pattern.char_list() + dropped).sorted() == text.char_list().sorted()
+}
+
+// With so few letters, the codes of a random table often overlap.
+table Letter | spelling: Str {
+  a          | "a"
+  b          | "b"
+  one        | "1"
+  dot        | "."
+  quote      | "'"
+  percent    | "%"
+}
+
+data Row { first: Letter, more: List<Letter>, field: Field, not_before: Letter? }
+
+fn by_hand(notation: Notation, rows: [Row]) -> Dialect {
+  var codes = List<Code>()
+  for row in rows {
+    prefix = if notation is :percent_code { "%" } else { "" }
+    spelling = prefix
+      + row.first.spelling
+      + row.more.first_items(2).map(letter => "{letter.spelling}").join("")
+    code = Code(spelling, row.field.meaning, row.field.style)
+      .unless_before(row.not_before?.spelling else "")
+    _ = Dialect(notation, codes + [code]) catch _ { continue }
+    codes.push(code)
+  }
+
+  Dialect(notation, codes)
+}
+
+test "a table written by hand keeps the same promises" (
+  notation: Notation,
+  rows: List<Row>,
+  picks: List<(u8, Letter)>,
+) {
+  // The source has a code for each row's field.
+  var codes = List<Code>(), pattern = ""
+  for i, row in rows {
+    codes.push(Code("%{i};", row.field.meaning, row.field.style))
+  }
+
+  for (n, letter) in picks {
+    pattern.add(codes.get(Int(n) % 8)?.spelling else letter.spelling.replace("%", "%%"))
+  }
+
+  from = Dialect(:percent_code, codes)
+  to = by_hand(notation, rows)
+  translation = translate(pattern, from, to)
+  before = parse(pattern, from)
+  after = parse(translation.pattern, to)
+  expect translation.is_exact() == (after == before)
+
+  dropped_fields = translation.losses.count(loss => loss is :dropped_field(_, _))
+  expect after.count(piece => piece is :field(_))
+    == before.count(piece => piece is :field(_)) - dropped_fields
+}
