@@ -74,7 +74,7 @@ pub fn translate(pattern: Str, from: Dialect, to: Dialect) -> Translation fails 
 
 // What a translation promises, given what the old pattern and the new one mean.
 spec fn is_honest(translation: Translation, before: [Piece], after: [Piece]) -> Bool {
-  if translation.losses.size == 0 and after != before { return false }
+  if translation.is_exact() and after != before { return false }
   if mix_ups.mixes_week_year_and_month(before)
       and not translation.mix_ups.has(:week_year_with_month) {
     return false
@@ -98,6 +98,10 @@ pub HasWarnings is Shown {
 // Returns just the new pattern, and fails if there's any warning. Use it where nobody reads them.
 pub fn translate_strict(pattern: Str, from: Dialect, to: Dialect) -> Text
     fails PatternError | HasWarnings {
+  claim if translate(pattern, from, to) returns translation {
+    succeeds == (translation.losses.size + translation.mix_ups.size == 0)
+  }
+
   claim if succeeds {
     reading(result.char_list(), to) == reading(pattern.char_list(), from)
   }

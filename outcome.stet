@@ -28,7 +28,11 @@ pub fn written_pieces(outcomes: [Outcome]) -> List<Piece> {
 }
 
 pub spec fn output_of(outcomes: [Outcome]) -> [Piece] {
-  outcomes.flat_map(outcome => if outcome.written() is some(piece) { [piece] } else { [] })
+  outcomes.flat_map(outcome => match outcome {
+    :kept(piece) => [piece]
+    :replaced(_, written) => [:field(written)]
+    :dropped(_) => []
+  })
 }
 
 // Says that there's one outcome for each piece, in order, and that no stand-in is a stranger.

@@ -15,8 +15,15 @@ table family(meaning: Meaning) -> Meaning {
 }
 
 pub fn can_stand_in(wanted: Field, offered: Field) -> Bool {
+  // No part of a calendar date is ever swapped for something else, or made from something else.
+  claim if result and (is_calendar(wanted.meaning) or is_calendar(offered.meaning)) {
+    offered.meaning == wanted.meaning
+  }
+
   offered != wanted and family(offered.meaning) == family(wanted.meaning)
 }
+
+spec fn is_calendar(meaning: Meaning) -> Bool { meaning is :year | :month | :day | :day_of_year }
 
 // Lower is nearer. Any style of the same meaning is nearer than another meaning.
 pub fn distance(wanted: Field, offered: Field) -> Distance {

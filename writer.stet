@@ -22,7 +22,12 @@ pub fn write_pattern(pieces: [Piece], dialect: Dialect) -> Written {
       and so_far == output_of(backward.reversed())
 
     outcomes = write_last(pieces[..pieces.size - backward.size], dialect, edit draft)
+    spec later = backward.reversed()
     backward.append(outcomes.reversed())
+
+    // The new outcomes go in front of the others, just as their token did.
+    prove backward.reversed() == outcomes + later
+    prove output_of(outcomes + later) == output_of(outcomes) + output_of(later)
   }
 
   Written { pattern: Text.from_chars(draft.chars()), outcomes: backward.reversed() }
