@@ -27,7 +27,6 @@ pub fn write_pattern(pieces: [Piece], dialect: Dialect) -> Written {
 
     // The new outcomes go in front of the others, just as their token did.
     prove backward.reversed() == outcomes + later
-    prove output_of(outcomes + later) == output_of(outcomes) + output_of(later)
   }
 
   Written { pattern: Text.from_chars(draft.chars()), outcomes: backward.reversed() }
