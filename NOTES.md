@@ -16,3 +16,26 @@
 4. Nothing is left out or changed without a warning.
 5. A week-based year beside a calendar month always draws a warning.
 6. A code that the source's table doesn't know is refused, and never passed on as text.
+
+## Other rules
+- Patterns are for formatting. Nothing is promised about how a library parses dates with them.
+- A name is the same field in every dialect, though libraries' own words can differ, as their
+  abbreviations of zones do.
+- Offsets are taken to be whole minutes, so Unicode's `Z` is the same field as `%z`.
+- `y` is an unpadded year, so writing it as `%Y` or `2006` is reported as a change of padding.
+- A stand-in has the same meaning in another style, or else counts the same thing another way: week
+  numbers, week-based years, weekday numbers, hours on the same clock, and zones by name or
+  identifier. A calendar year never stands in for a week-based one.
+- `%c`, `%x`, `%X` and `%r` depend on the locale, so a target without them drops them. `%c` and `%x`
+  count as having a month when they're beside a week-based year.
+- Shorthands are written out, even into the same dialect, so `%F` becomes `%Y-%m-%d`.
+- Of text that Go would misread, only the characters that begin a code are dropped, so `Mon` becomes
+  `on`.
+- A pattern of only text draws a warning, since it's probably in another dialect. An empty one
+  doesn't.
+- Rare codes aren't in the tables, and so are refused. Among them are Java's optional sections, day
+  periods (`B`), most `%E` and `%O` forms, and widths such as `%10Y`.
+- Python's table has no `%s` or `%^Z`, since they use the machine's zone and not the datetime's.
+- Java's `ppd` and the like are neither read nor written straight before a letter that can be a
+  number, since Java 17 throws an exception there.
+- A `PatternError`'s `at` counts characters from 0, and its message counts them from 1.
