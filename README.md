@@ -78,10 +78,10 @@ These hold for every pattern and every pair of tables, including your own. "Read
 - Each field that's dropped or replaced is named in a loss, and if any text is dropped, a loss says that some was. A calendar year, a month or a day of the month or year is only ever replaced by another style of itself.
 - A week-based year and a month, anywhere in the old pattern or the new one, always draw a warning.
 - `translate` fails only if `parse` would, and `translate_strict` succeeds just when there's no warning.
-- No index or sum can panic.
+- `translate` always finishes, and no index or sum can panic.
 
 ## What's only tested
 - That the included tables, and `parse`, agree with the real formatters. test/real_formatters.py compares about 150,000 patterns, at three moments each, with glibc, Python, GNU date, ICU, Java and Go, in English. `posix` is only compared with glibc. Brackets and backslashes are only tested by examples.
 - That a translation keeps all that it can, and picks the nearest stand-in. The writer looks one piece ahead, so in a rare pile-up of colliding codes it may report a loss that a full search would avoid.
 - Which characters a loss of text names, the wording of warnings, and the other mix-ups.
-- That it finishes in time that's proportional to the pattern's size. A megabyte takes a few seconds.
+- That the time it takes is proportional to the pattern's size. A megabyte takes a few seconds.

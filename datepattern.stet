@@ -55,6 +55,7 @@ pub fn Translation.warnings(self) -> List<Text> {
 
 // Rewrites a pattern in another dialect. It only fails if the pattern isn't valid in its own.
 pub fn translate(pattern: Str, from: Dialect, to: Dialect) -> Translation fails PatternError {
+  claim terminates
   claim fails == (reading(pattern.char_list(), from) is none)
   claim if succeeds {
     reading(pattern.char_list(), from) is some(before)
