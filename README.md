@@ -76,7 +76,7 @@ These hold for every pattern and every pair of tables, including your own. "Read
 - A translation marked exact reads back as the same fields and literals.
 - Every translation, exact or not, reads back as the old pattern's pieces in order, each of them kept, dropped, or (for a field) replaced by one field. So literal text never turns into a field, and adjacent fields never merge.
 - Each field that's dropped or replaced is named in a loss, and if any text is dropped, a loss says that some was. A calendar year, a month or a day of the month or year is only ever replaced by another style of itself.
-- A week-based year and a month, anywhere in the old pattern or the new one, always draw a warning.
+- A week-based year and a month, anywhere in the old pattern or the new one, always draw a warning. `%c` and `%x` count as a month.
 - `translate` fails only if `parse` would, and `translate_strict` succeeds just when there's no warning.
 - `translate` always finishes, and no index or sum can panic.
 

@@ -49,6 +49,8 @@ pub fn Translation.is_exact(self) -> Bool { @losses.is_empty() }
 // Every loss and then every mix-up, in words.
 pub fn Translation.warnings(self) -> List<Text> {
   claim result.size == @losses.size + @mix_ups.size
+  claim every i, loss in @losses { result[i] == loss.text() }
+  claim every i, mix_up in @mix_ups { result[@losses.size + i] == mix_up.explanation }
 
   @losses.map(loss => loss.text()) + @mix_ups.map(mix_up => mix_up.text())
 }

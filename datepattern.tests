@@ -99,6 +99,11 @@ test "a mix-up is reported whether or not the translation is exact" {
   expect translate("YYYY-MM-dd", java, each(posix, go)).mix_ups == [:week_year_with_month]
 }
 
+test "a week-based year beside %c draws its warning, even where %c is dropped" {
+  expect translate("%G %c", posix, each(posix, java, go)).mix_ups == [:week_year_with_month]
+  expect translate_strict("%G %c", posix, posix) fails HasWarnings { .. }
+}
+
 test "warnings are the losses and then the mix-ups" {
   expect translate("%d %b %Y", posix, java).warnings() == []
   expect translate("hh 'o1'", java, go).warnings() == [

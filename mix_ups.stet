@@ -20,15 +20,19 @@ pub MixUp is Shown {
 }
 
 pub fn find_mix_ups(pieces: [Piece]) -> List<MixUp> {
-  claim if mixes_week_year_and_month(pieces) { result.has(:week_year_with_month) }
+  claim result.has(:week_year_with_month) == mixes_week_year_and_month(pieces)
 
   MixUp.all.filter(mix_up => applies(mix_up, pieces))
 }
 
+// The locale's own date layouts, `%x` and `%c`, show a month too.
 pub spec fn mixes_week_year_and_month(pieces: [Piece]) -> Bool {
   (any piece in pieces {
     piece is :field(year) and year.meaning is :iso_week_year | :local_week_year
-  }) and any piece in pieces { piece is :field(month) and month.meaning is :month }
+  })
+    and any piece in pieces {
+      piece is :field(month) and month.meaning is :month | :local_date | :local_date_time
+    }
 }
 
 const week_years: List<Meaning> = [:iso_week_year, :local_week_year]

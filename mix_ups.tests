@@ -11,9 +11,14 @@ test "a week-based year with a month is a mix-up, even beside a calendar year" {
   expect in_posix(each("%G-%m", "%g %D", "%G-W%V (%F)", "%G %x")) == [:week_year_with_month]
 }
 
-test "that holds in any style, whatever surrounds them" (around: List<Piece>, a: Style, b: Style) {
+test "a locale's date layout counts as a month, and its time layout doesn't" {
+  expect in_posix(each("%G %c", "%c %g", "%G %x", "%x %g")) == [:week_year_with_month]
+  expect in_posix(each("%G %X", "%G %r", "%Y %c")) == []
+}
+
+test "they mix in any style, whatever surrounds them" (around: List<Piece>, a: Style, b: Style) {
   year = field(each(:iso_week_year, :local_week_year), a)
-  month = field(:month, b)
+  month = field(each(:month, :local_date, :local_date_time), b)
   expect find_mix_ups([year] + around + [month]).has(:week_year_with_month)
   expect find_mix_ups(around + [month, year]).has(:week_year_with_month)
 }
