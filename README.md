@@ -75,7 +75,7 @@ fn main() {
 These hold for every pattern and every pair of tables, including your own. "Reads back" means as `parse` reads it.
 - A translation marked exact reads back as the same fields and literals.
 - Every translation, exact or not, reads back as the old pattern's pieces in order, each of them kept, dropped, or (for a field) replaced by one field. So literal text never turns into a field, and adjacent fields never merge.
-- Each field that's dropped or replaced is named in a loss, and if any text is dropped, a loss says that some was. A calendar year, a month or a day of the month or year is only ever replaced by another style of itself.
+- The losses name each field and each character that was dropped or replaced, once and in order, and nothing else. A calendar year, a month or a day of the month or year is only ever replaced by another style of itself.
 - A week-based year and a month, anywhere in the old pattern or the new one, always draw a warning. `%c` and `%x` count as a month.
 - `translate` fails only if `parse` would, and `translate_strict` succeeds just when there's no warning.
 - `translate` always finishes, and no index or sum can panic.
@@ -83,5 +83,5 @@ These hold for every pattern and every pair of tables, including your own. "Read
 ## What's only tested
 - That the included tables, and `parse`, agree with the real formatters. test/real_formatters.py compares about 150,000 patterns, at three moments each, with glibc, Python, GNU date, ICU, Java and Go, in English. `posix` is only compared with glibc. Brackets and backslashes are only tested by examples.
 - That a translation keeps all that it can, and picks the nearest stand-in. The writer looks one piece ahead, so in a rare pile-up of colliding codes it may report a loss that a full search would avoid.
-- Which characters a loss of text names, the wording of warnings, and the other mix-ups.
+- How dropped characters are grouped into losses, the cause that a loss gives, the wording of warnings, and the other mix-ups.
 - That the time it takes is proportional to the pattern's size. A megabyte takes a few seconds.

@@ -87,7 +87,7 @@ spec fn is_honest(translation: Translation, before: [Piece], after: [Piece]) -> 
   any outcomes: List<Outcome> {
     accounts_for(outcomes, before)
       and after == output_of(outcomes)
-      and every outcome in outcomes { losses.is_reported(outcome, translation.losses) }
+      and losses.reports_exactly(translation.losses, outcomes)
   }
 }
 

@@ -28,10 +28,12 @@ pub Loss is Shown {
 // Lists the losses in the pattern's order. Characters that were dropped together make one loss.
 pub fn find_losses(outcomes: [Outcome], target: Dialect) -> List<Loss> {
   claim result.is_empty() == every outcome in outcomes { outcome is :kept(_) }
-  claim every outcome in outcomes { is_reported(outcome, result) }
+  claim reports_exactly(result, outcomes)
 
   var losses = List<Loss>()
   for at, outcome in outcomes {
+    invariant reports_exactly(losses, outcomes[..at])
+
     match outcome {
       :kept(_) => {}
       :replaced(wanted, written) =>
@@ -39,11 +41,7 @@ pub fn find_losses(outcomes: [Outcome], target: Dialect) -> List<Loss> {
       :dropped(:field(wanted)) => losses.push(:dropped_field(wanted, cause(wanted, target)))
       :dropped(:literal(c)) => {
         continues = outcomes.get(at - 1) is some(:dropped(:literal(_)))
-        if continues and edit losses.last() is some(:dropped_text(text)) {
-          text.push_char(c)
-        } else {
-          losses.push(:dropped_text("{c}"))
-        }
+        add_dropped_char(edit losses, c, continues)
       }
     }
   }
@@ -51,14 +49,35 @@ pub fn find_losses(outcomes: [Outcome], target: Dialect) -> List<Loss> {
   losses
 }
 
-pub spec fn is_reported(outcome: Outcome, losses: [Loss]) -> Bool {
-  match outcome {
-    :kept(_) => true
-    :replaced(wanted, written) => any loss in losses {
-      loss is :replaced_field(a, b, _) and a == wanted and b == written
-    }
-    :dropped(:field(wanted)) => any loss in losses { loss is :dropped_field(a, _) and a == wanted }
-    :dropped(:literal(_)) => any loss in losses { loss is :dropped_text(_) }
+fn add_dropped_char(edit losses: List<Loss>, c: Char, continues: Bool) {
+  claim all_named_by(losses) == all_named_by(old losses) + [Outcome.dropped(:literal(c))]
+
+  spec before = losses
+  if continues and edit losses.last() is some(:dropped_text(text)) {
+    spec was = text
+    text.push_char(c)
+    prove text.chars.remaining() == was.chars.remaining() + [c]
+    spec n = before.size - 1
+    prove before == before[..n] + [before[n]]
+    prove losses == before[..n] + [losses[n]]
+    prove named_by(losses[n]) == named_by(before[n]) + [Outcome.dropped(:literal(c))]
+  } else {
+    losses.push(:dropped_text("{c}"))
+  }
+}
+
+// The losses name each field and each character that wasn't kept, once and in order, and no others.
+pub spec fn reports_exactly(losses: [Loss], outcomes: [Outcome]) -> Bool {
+  all_named_by(losses) == outcomes.filter(outcome => outcome is not :kept(_))
+}
+
+spec fn all_named_by(losses: [Loss]) -> [Outcome] { losses.flat_map(loss => named_by(loss)) }
+
+spec fn named_by(loss: Loss) -> [Outcome] {
+  match loss {
+    :dropped_text(text) => text.chars.remaining().map(c => Outcome.dropped(:literal(c)))
+    :dropped_field(wanted, _) => [:dropped(:field(wanted))]
+    :replaced_field(wanted, written, _) => [:replaced(wanted, written)]
   }
 }
 
