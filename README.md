@@ -69,7 +69,7 @@ fn main() {
 - The notation is `:percent_code`, `:example_date`, or `:repeated_letter` with `:apostrophes`, `:java_apostrophes`, `:brackets` or `:backslash`.
 - The longest code that matches is read, and the first code for a field is the one that's written, if it fits.
 - `Code { spelling, pieces }` stands for several pieces, as `%F` does. `code.unless_before("abc")` isn't a code where one of those characters follows it.
-- A third argument to `Dialect` lists spellings that mean something to the formatter and have no row, so that they're never left as bare text. **An example-date table has to list all of its formatter's codes,** as rows or there, since anything else is taken for text. When you add to `java` or `go`, pass on its `reserved` there.
+- A third argument to `Dialect` lists spellings that mean something to the formatter and have no row, so that they're never left as bare text. One is refused wherever it's longer than the code that matches there. **An example-date table has to list all of its formatter's codes,** as rows or there, since anything else is taken for text. When you add to `java` or `go`, pass on its `reserved` there.
 
 ## What's proved
 These hold for every pattern and every pair of tables, including your own. "Reads back" means as `parse` reads it.

@@ -59,16 +59,12 @@ pub fn first_token(chars: [Char], dialect: Dialect) -> Token? {
 
   first = try chars.first()
   if quoted_token(chars, dialect.notation) is some(token) { return token }
-  if code_token(chars, dialect) is some(token) { return token }
-  if is_reserved(chars, dialect) { return none }
+
+  // The formatter would see a reserved "January", and not the code "Jan" and some text.
+  reserved_size = longest_prefix_size(chars, dialect.reserved)
+  if code_token(chars, dialect) is some(token) and token.size >= reserved_size { return token }
+  if reserved_size > 0 or dialect.notation.reserves(first) { return none }
   one_literal(1, first)
-}
-
-// Says whether the first character can't be taken as bare text.
-fn is_reserved(chars: [Char], dialect: Dialect) -> Bool {
-  require chars.size > 0
-
-  dialect.notation.reserves(chars[0]) or starts_with_any(chars, dialect.reserved)
 }
 
 fn one_literal(size: Size, c: Char) -> Token { Token { size, pieces: [:literal(c)] } }
@@ -137,6 +133,16 @@ fn starts_with_any(chars: [Char], prefixes: [Spelling]) -> Bool {
   prefixes.any(prefix => prefix_size(chars, prefix) is not none)
 }
 
+// Returns 0 if `chars` begins with none of them.
+fn longest_prefix_size(chars: [Char], prefixes: [Spelling]) -> Size {
+  var longest: Size = 0
+  for prefix in prefixes {
+    if prefix_size(chars, prefix) is some(size) { longest = max(longest, size) }
+  }
+
+  longest
+}
+
 // Returns how many characters the prefix has, if `chars` begins with it.
 fn prefix_size(chars: [Char], prefix: Str) -> Size? {
   var size = 0
@@ -152,9 +158,8 @@ fn prefix_size(chars: [Char], prefix: Str) -> Size? {
 fn fault(rest: [Char], dialect: Dialect) -> Fault {
   require rest.size > 0
 
-  for reserved in dialect.reserved {
-    if prefix_size(rest, reserved) is not none { return :unknown_code(reserved) }
-  }
+  reserved_size = longest_prefix_size(rest, dialect.reserved)
+  if reserved_size > 0 { return :unknown_code(Text.from_chars(rest[..reserved_size])) }
 
   size = match dialect.notation {
     // Flags and a width may come before a code's letter.

@@ -95,3 +95,11 @@ test "what follows decides whether Go sees a code" {
   expect read_pattern("02.01", go) == read_pattern("%d.%m", posix)
   expect refusal("05.0000000000", go) == unknown(2, ".0000000000")
 }
+
+test "a reserved spelling is refused even if it begins with a code" {
+  month = Code("Jan", :month, :name(:short))
+  dialect = Dialect(:example_date, [month], ["J", "Jan", "January"])
+  expect refusal("in January", dialect) == unknown(3, "January")
+  expect refusal("Jul", dialect) == unknown(0, "J")
+  expect read_pattern("Janu", dialect) == month.pieces + literals("u")
+}

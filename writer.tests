@@ -60,6 +60,12 @@ test "text that Go would take for a field is dropped" {
   expect rewrite("Month %m, week_%Y", go) == "Month 01, week_2006"
 }
 
+test "a field and the text after it never spell what's reserved" {
+  dialect = Dialect(:example_date, [Code("2", :day, :unpadded)], ["2nd"])
+  expect rewrite("%-dth", dialect) == "2th"
+  expect rewrite("%-dnd", dialect) == "nd"
+}
+
 // These are the characters that some dialect treats specially, or that complete one of Go's codes.
 const awkward = "'[]\\%#dDMonJauyPST0123569_.,-:Z é".char_list()
 
