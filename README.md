@@ -72,7 +72,8 @@ fn main() {
 - A third argument to `Dialect` lists spellings that mean something to the formatter and have no row, so that they're never left as bare text. One is refused wherever it's longer than the code that matches there. **An example-date table has to list all of its formatter's codes,** as rows or there, since anything else is taken for text. When you add to `java` or `go`, pass on its `reserved` there.
 
 ## What's proved
-These hold for every pattern and every pair of tables, including your own. "Reads back" means as `parse` reads it.
+These hold for every pattern and every pair of tables, including your own. "Reads back" means by the rules in grammar.stet, which shares no code with the reader.
+- `parse` reads a pattern just as those rules say, in each notation and each kind of quoting.
 - A translation marked exact reads back as the same fields and literals.
 - Every translation, exact or not, reads back as the old pattern's pieces in order, each of them kept, dropped, or (for a field) replaced by one field. So literal text never turns into a field, and adjacent fields never merge.
 - The losses name each field and each character that was dropped or replaced, once and in order, and nothing else. A calendar year, a month or a day of the month or year is only ever replaced by another style of itself.
@@ -81,7 +82,7 @@ These hold for every pattern and every pair of tables, including your own. "Read
 - `translate` always finishes, and no index or sum can panic.
 
 ## What's only tested
-- That the included tables, and `parse`, agree with the real formatters. test/real_formatters.py compares about 150,000 patterns, at three moments each, with glibc, Python, GNU date, ICU, Java and Go, in English. `posix` is only compared with glibc. Brackets and backslashes are only tested by examples.
+- That the included tables, and the rules in grammar.stet, agree with the real formatters. test/real_formatters.py compares about 150,000 patterns, at three moments each, with glibc, Python, GNU date, ICU, Java and Go, in English. `posix` is only compared with glibc. Brackets and backslashes are only tested by examples.
 - That a translation keeps all that it can, and picks the nearest stand-in. The writer looks one piece ahead, so in a rare pile-up of colliding codes it may report a loss that a full search would avoid.
 - How dropped characters are grouped into losses, the cause that a loss gives, the wording of warnings, and the other mix-ups.
 - That the time it takes is proportional to the pattern's size. A megabyte takes a few seconds.

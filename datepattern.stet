@@ -6,10 +6,11 @@ must only panic explicitly
 
 import ./dialect
 import ./fields
+import ./grammar { reading }
 import ./losses
 import ./mix_ups
 import ./outcome { Outcome, accounts_for, output_of }
-import ./reader { reading }
+import ./reader
 import ./writer
 
 pub type Piece = fields.Piece

@@ -1,6 +1,7 @@
 // A dialect is a notation, and a table of the codes that it has.
 
 import ./fields { Meaning, Piece, Style, field }
+import ./grammar { spelled }
 
 pub type Notation =
   | percent_code              // Each code begins with "%", and "%%" is a percent sign.
@@ -44,6 +45,23 @@ pub type Dialect {
   // What the formatter gives a meaning that no row has. It can't stand as bare text.
   pub readonly reserved: List<Spelling>,
 }
+  claim is_valid_table(@codes, @notation)
+
+// No two codes are spelled alike, and none can be taken for quoting.
+spec fn is_valid_table(codes: [Code], notation: Notation) -> Bool {
+  every i, code in codes {
+    suits(spelled(code.spelling), notation)
+      and every j in 0..i { spelled(codes[j].spelling) != spelled(code.spelling) }
+  }
+}
+
+spec fn suits(spelling: [Char], notation: Notation) -> Bool {
+  match notation {
+    :percent_code => spelling.size >= 2 and spelling[0] == '%' and spelling[1] != '%'
+    :repeated_letter(quoting) => spelling.size >= 1 and not spelling.has(quoting.opener)
+    :example_date => spelling.size >= 1
+  }
+}
 
 pub type TableError = repeated(Text) | wrong_notation(Text)
 
@@ -63,19 +81,37 @@ pub fn Dialect.new(
   take reserved: List<Spelling> = [],
 ) -> Dialect fails TableError {
   var seen = Set<Text>()
-  for code in codes {
+  for at, code in codes {
+    invariant is_valid_table(codes[..at], notation)
+    invariant every earlier in codes[..at] { seen.has(earlier.spelling) }
+
     if not notation.allows(code.spelling) { fail :wrong_notation(code.spelling) }
     if seen.has(code.spelling) { fail :repeated(code.spelling) }
+    prove every earlier in codes[..at] { spelled(earlier.spelling) != spelled(code.spelling) } by {
+      chars_decide_text(earlier.spelling, code.spelling)
+    }
+
     seen.add(code.spelling)
   }
 
   Dialect { notation, codes, reserved }
 }
 
+proof fn chars_decide_text(a: Str, b: Str) {
+  claim if spelled(a) == spelled(b) { a == b }
+
+  prove a.char_list() == spelled(a)
+  prove b.char_list() == spelled(b)
+
+  utf8_back(a, b)
+}
+
 // A code that looked like the notation's quoting would leave some text with no way to be written.
-fn Notation.allows(self, spelling: Str) -> Bool {
+fn Notation.allows(self, spelling: Spelling) -> Bool {
+  claim result == suits(spelled(spelling), self)
+
   match self {
-    :percent_code => spelling.strip_prefix("%") is some(rest) and rest != "" and rest[0] != '%'
+    :percent_code => spelling.char_list() is ['%', second, ..] and second != '%'
     :repeated_letter(quoting) => not spelling.char_list().has(quoting.opener)
     :example_date => true
   }

@@ -5,7 +5,8 @@
 
 import ./dialect { Dialect }
 import ./fields { Piece }
-import ./reader { first_token, reading }
+import ./grammar { reading }
+import ./reader { first_token }
 
 // The pattern is `buffer[start..]`, and the rest is room to grow.
 pub type Draft { buffer: List<Char>, start: Size } where start <= buffer.size

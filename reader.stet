@@ -3,8 +3,9 @@
 // How a token is read depends only on the characters from its start onward. The writer relies on
 // that, so nothing here may look behind.
 
-import ./dialect { Dialect, Notation, Quoting, Spelling, is_ascii_letter }
+import ./dialect { Code, Dialect, Notation, Quoting, Spelling, is_ascii_letter }
 import ./fields { Piece }
+import ./grammar { Lexeme, begins_with, matches, reading, spelled }
 
 // A code, a quoted section or a bare character, which takes up `size` characters.
 pub data Token { size: Size, pieces: List<Piece> }
@@ -21,14 +22,6 @@ pub PatternError is Shown {
       :unclosed_quote => "the quoting at character {@at + 1} isn't finished"
     }
   }
-}
-
-// What a pattern means: the pieces of each token in turn, or none if some part isn't a token.
-pub spec fn reading(chars: [Char], dialect: Dialect) -> [Piece]? {
-  if chars.size == 0 { return [] }
-  if chars.size > 1 << 48 { return none }  // No list that code can hold is so long.
-  token = try first_token(chars, dialect)
-  token.pieces + try reading(chars[token.size..], dialect)
 }
 
 pub fn read_pattern(pattern: Str, dialect: Dialect) -> List<Piece> fails PatternError {
@@ -53,9 +46,15 @@ pub fn read_pattern(pattern: Str, dialect: Dialect) -> List<Piece> fails Pattern
   pieces
 }
 
+spec fn agrees(found: Token?, meant: Lexeme?) -> Bool {
+  lexeme = meant else return found is none
+  found is some(token) and token.size == lexeme.size and token.pieces == lexeme.pieces
+}
+
 // Returns none if the characters don't begin with anything that the dialect knows.
 pub fn first_token(chars: [Char], dialect: Dialect) -> Token? {
   claim if result is some(token) { 1 <= token.size <= chars.size }
+  claim agrees(result, grammar.token_at(chars, dialect))
 
   first = try chars.first()
   if quoted_token(chars, dialect.notation) is some(token) { return token }
@@ -71,6 +70,11 @@ fn one_literal(size: Size, c: Char) -> Token { Token { size, pieces: [:literal(c
 
 fn quoted_token(chars: [Char], notation: Notation) -> Token? {
   require chars.size > 0
+  claim if grammar.opens_quote(chars, notation) {
+    agrees(result, grammar.quoted_at(chars, notation))
+  } else {
+    result is none
+  }
 
   match notation {
     :percent_code => if chars is ['%', '%', ..] { one_literal(2, '%') } else { none }
@@ -89,8 +93,20 @@ fn bracketed_token(chars: [Char]) -> Token? {
 }
 
 fn apostrophe_token(chars: [Char], quoting: Quoting) -> Token? {
+  require chars.size > 0, quoting is :apostrophes | :java_apostrophes
+  claim agrees(result, grammar.quoted_at(chars, :repeated_letter(quoting)))
+
   var pieces = List<Piece>(), at = 1
   loop {
+    invariant 1 <= at <= chars.size
+    invariant if grammar.up_to_closing(chars[at..]) is some(rest) {
+      grammar.up_to_closing(chars[1..]) is some(inside)
+        and inside.size == at - 1 + rest.size
+        and inside.pieces == pieces + rest.pieces
+    } else {
+      grammar.up_to_closing(chars[1..]) is none
+    }
+
     c = try chars.get(at)
     at += 1
     if c == '\'' {
@@ -114,8 +130,12 @@ fn apostrophe_token(chars: [Char], quoting: Quoting) -> Token? {
 
 // The longest code wins.
 fn code_token(chars: [Char], dialect: Dialect) -> Token? {
+  claim is_longest_match(result, dialect.codes, chars, dialect.notation)
+
   var longest: Token? = none
-  for code in dialect.codes {
+  for at, code in dialect.codes {
+    invariant is_longest_match(longest, dialect.codes[..at], chars, dialect.notation)
+
     size = prefix_size(chars, code.spelling) else continue
     if dialect.notation is :repeated_letter(_) and splits_a_run(chars, size) { continue }
     if starts_with_any(chars[size..], code.not_before) { continue }
@@ -125,16 +145,38 @@ fn code_token(chars: [Char], dialect: Dialect) -> Token? {
   longest
 }
 
+spec fn is_longest_match(found: Token?, codes: [Code], chars: [Char], notation: Notation) -> Bool {
+  token = found else return every code in codes { not matches(code, chars, notation) }
+  (any code in codes {
+    matches(code, chars, notation)
+      and token.size == spelled(code.spelling).size
+      and token.pieces == code.pieces
+  })
+    and every code in codes {
+      if matches(code, chars, notation) { spelled(code.spelling).size <= token.size }
+    }
+}
+
 fn splits_a_run(chars: [Char], at: Size) -> Bool {
   chars.get(at) is some(next) and is_ascii_letter(next) and chars.get(at - 1) == next
 }
 
 fn starts_with_any(chars: [Char], prefixes: [Spelling]) -> Bool {
+  claim result == any prefix in prefixes { begins_with(chars, prefix) }
+
   prefixes.any(prefix => prefix_size(chars, prefix) is not none)
 }
 
 // Returns 0 if `chars` begins with none of them.
 fn longest_prefix_size(chars: [Char], prefixes: [Spelling]) -> Size {
+  claim every prefix in prefixes {
+    if begins_with(chars, prefix) { spelled(prefix).size <= result }
+  }
+
+  claim result == 0 or any prefix in prefixes {
+    begins_with(chars, prefix) and spelled(prefix).size == result
+  }
+
   var longest: Size = 0
   for prefix in prefixes {
     if prefix_size(chars, prefix) is some(size) { longest = max(longest, size) }
@@ -145,8 +187,12 @@ fn longest_prefix_size(chars: [Char], prefixes: [Spelling]) -> Size {
 
 // Returns how many characters the prefix has, if `chars` begins with it.
 fn prefix_size(chars: [Char], prefix: Str) -> Size? {
+  claim if begins_with(chars, prefix) { result == spelled(prefix).size } else { result is none }
+
   var size = 0
   for c in prefix.chars {
+    invariant 0 <= size <= chars.size and spelled(prefix) == chars[..size] + _rest.chars.remaining()
+
     if chars.get(size) != c { return none }
     size += 1
   }

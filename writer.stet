@@ -3,9 +3,9 @@
 import ./dialect { Dialect }
 import ./draft { Draft }
 import ./fields { Piece }
+import ./grammar { reading }
 import ./outcome { Outcome, accounts_for, accounts_for_end, output_of, written_pieces }
 import ./proposals { proposals }
-import ./reader { reading }
 
 pub data Written { pattern: Text, outcomes: List<Outcome> }
 
