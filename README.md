@@ -78,8 +78,9 @@ These hold for every pattern and every pair of tables, including your own. "Read
 - Every translation, exact or not, reads back as the old pattern's pieces in order, each of them kept, dropped, or (for a field) replaced by one field. So literal text never turns into a field, and adjacent fields never merge.
 - The losses name each field and each character that was dropped or replaced, once and in order, and nothing else. A calendar year, a month or a day of the month or year is only ever replaced by another style of itself.
 - A week-based year and a month, anywhere in the old pattern or the new one, always draw a warning. `%c` and `%x` count as a month.
-- `translate` fails only if `parse` would, and `translate_strict` succeeds just when there's no warning.
-- `translate` always finishes, and no index or sum can panic.
+- Outside quotes, a percent code, a run of letters or a reserved spelling that no row covers is refused, and never passed on as text.
+- `parse` and `translate` fail only for that or for an unfinished quote, and the error points at the first one. `translate_strict` succeeds just when there's no warning.
+- `translate` always finishes, and never panics.
 
 ## What's only tested
 - That the included tables, and the rules in grammar.stet, agree with the real formatters. test/real_formatters.py compares about 150,000 patterns, at three moments each, with glibc, Python, GNU date, ICU, Java and Go, in English. `posix` is only compared with glibc. Brackets and backslashes are only tested by examples.

@@ -11,6 +11,7 @@ import ./losses
 import ./mix_ups
 import ./outcome { Outcome, accounts_for, output_of }
 import ./reader
+import ./refusals
 import ./writer
 
 pub type Piece = fields.Piece
@@ -59,6 +60,8 @@ pub fn Translation.warnings(self) -> List<Text> {
 // Rewrites a pattern in another dialect. It only fails if the pattern isn't valid in its own.
 pub fn translate(pattern: Str, from: Dialect, to: Dialect) -> Translation fails PatternError {
   claim terminates
+  claim never panics
+  claim if fails error { reader.is_fair(error, pattern.char_list(), from) }
   claim fails == (reading(pattern.char_list(), from) is none)
   claim if succeeds {
     reading(pattern.char_list(), from) is some(before)
@@ -124,6 +127,7 @@ pub fn translate_strict(pattern: Str, from: Dialect, to: Dialect) -> Text
 pub fn parse(pattern: Str, from: Dialect) -> List<Piece> fails PatternError {
   spec whole = reading(pattern.char_list(), from)
   claim if succeeds { whole is some(meant) and result == meant } else { whole is none }
+  claim if fails error { reader.is_fair(error, pattern.char_list(), from) }
 
   reader.read_pattern(pattern, from)
 }
@@ -135,4 +139,25 @@ pub proof fn new_pattern_is_warned_of(pattern: Str, from: Dialect, to: Dialect) 
       and mix_ups.mixes_week_year_and_month(after) {
     translation.mix_ups.has(:week_year_with_month)
   }
+}
+
+// A code that the source's table doesn't know is refused, wherever it stands outside quotes.
+pub proof fn unknown_code_is_refused(pattern: Str, at: Size, from: Dialect, to: Dialect) {
+  spec chars = pattern.char_list()
+
+  require grammar.is_between_tokens(chars, at, from)
+  require refusals.begins_unknown_code(chars[at..], from)
+
+  claim parse(pattern, from) fails _ and translate(pattern, from, to) fails _
+
+  refusals.unknown_code_has_no_reading(chars, at, from)
+}
+
+// Nor is one passed on as text. Only quoting, or a row of the table, makes text of a percent sign
+// among percent codes, or of a letter among letter codes.
+pub proof fn code_is_never_passed_on_as_text(pattern: Str, from: Dialect) {
+  require refusals.has_no_quotes(pattern.char_list(), from)
+  claim if parse(pattern, from) returns pieces { refusals.has_no_code_as_text(pieces, from) }
+
+  refusals.unquoted_code_is_never_text(pattern.char_list(), from)
 }

@@ -38,6 +38,16 @@ test "a pattern that its own dialect refuses isn't translated" {
   expect translate("%d %Q", posix, go) fails PatternError { at: 3, .. }
 }
 
+test "no letter that a table lacks gets through as text" {
+  dialect = each(posix, glibc, python, gnu_date, unicode, java)
+  prefix = if dialect.notation is :percent_code { "%" } else { "" }
+  for letter in "abcdefghijklmnopqrstuvwxyzABCDEFGHIJKLMNOPQRSTUVWXYZ".chars {
+    spelling = "{prefix}{letter}"
+    if dialect.codes.any(code => code.spelling == spelling) { continue }
+    expect translate("- {spelling} -", dialect, java) fails PatternError { at: 2, .. }
+  }
+}
+
 test "a field that the target lacks is reported" {
   expect report("G yyyy", java, go)
     == [" 2006", "left out the era (short name), since the target has no code for it"]

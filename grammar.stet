@@ -31,6 +31,15 @@ pub spec fn token_at(chars: [Char], dialect: Dialect) -> Lexeme? {
   Lexeme { size: 1, pieces: [:literal(chars[0])] }
 }
 
+// Says whether the first `at` characters are whole tokens, so that `at` isn't in a code or a quote.
+pub spec fn is_between_tokens(chars: [Char], at: Int, dialect: Dialect) -> Bool {
+  claim if result { 0 <= at <= chars.size }
+
+  if at == 0 { return true }
+  token = token_at(chars, dialect) else return false
+  token.size <= at and is_between_tokens(chars[token.size..], at - token.size, dialect)
+}
+
 // Says whether the formatter would take the first characters for a code, if they weren't quoted.
 pub spec fn looks_like_code(chars: [Char], dialect: Dialect) -> Bool {
   chars.size > 0

@@ -6,6 +6,7 @@
 import ./dialect { Code, Dialect, Notation, Quoting, Spelling, is_ascii_letter }
 import ./fields { Piece }
 import ./grammar { Lexeme, begins_with, matches, reading, spelled }
+import ./refusals
 
 // A code, a quoted section or a bare character, which takes up `size` characters.
 pub data Token { size: Size, pieces: List<Piece> }
@@ -24,13 +25,23 @@ pub PatternError is Shown {
   }
 }
 
+// The error points at an unknown code or an unfinished quote, and all that's before it is valid.
+pub spec fn is_fair(error: PatternError, chars: [Char], dialect: Dialect) -> Bool {
+  if not grammar.is_between_tokens(chars, error.at, dialect) { return false }
+  rest = chars[error.at..]
+  refusals.begins_unclosed_quote(rest, dialect)
+    or (refusals.begins_unknown_code(rest, dialect) and error.fault is :unknown_code(_))
+}
+
 pub fn read_pattern(pattern: Str, dialect: Dialect) -> List<Piece> fails PatternError {
   spec whole = reading(pattern.char_list(), dialect)
   claim if succeeds { whole is some(meant) and result == meant } else { whole is none }
+  claim if fails error { is_fair(error, pattern.char_list(), dialect) }
 
   chars = pattern.char_list()
   var pieces = List<Piece>(), at = 0
   while at < chars.size {
+    invariant grammar.is_between_tokens(chars, at, dialect)
     invariant if reading(chars[at..], dialect) is some(left) {
       whole is some(meant) and meant == pieces + left
     } else {
@@ -39,6 +50,7 @@ pub fn read_pattern(pattern: Str, dialect: Dialect) -> List<Piece> fails Pattern
 
     rest = chars[at..]
     token = first_token(rest, dialect) else fail PatternError { at, fault: fault(rest, dialect) }
+    proof refusals.next_token_start(chars, at, dialect)
     pieces.extend(token.pieces)
     at += token.size
   }
