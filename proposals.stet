@@ -4,6 +4,7 @@
 import ./dialect { Code, Dialect, Quoting }
 import ./fields { Piece }
 import ./outcome { Outcome, accounts_for, accounts_for_end, written_pieces }
+import ./quotes { quote, text_in }
 import ./reader { first_token }
 import ./stand_ins { Distance, can_stand_in, distance, exact }
 
@@ -134,26 +135,12 @@ fn last_phrase(pieces: [Piece], quoting: Quoting, dialect: Dialect) -> [Piece] {
 fn quoted(phrase: [Piece], quoting: Quoting) -> Proposal {
   claim accounts_for(result.outcomes, phrase)
 
-  text = phrase.filter_map(piece => if piece is :literal(c) { c } else { none })
-
   Proposal {
-    spelling: quote(text, quoting),
+    spelling: quote(text_in(phrase), quoting),
     outcomes: phrase.map(piece => if piece is :literal(_) {
       :kept(piece)
     } else {
       :dropped(piece)
     }),
-  }
-}
-
-fn quote(text: [Char], quoting: Quoting) -> List<Char> {
-  match quoting {
-    :backslash => ['\\'] + text
-    :brackets => ['['] + text + [']']
-    :apostrophes | :java_apostrophes => {
-      doubled = text.flat_map(c => if c == '\'' { [c, c] } else { [c] })
-      stands_alone = text.all(c => c == '\'') and (quoting is :apostrophes or text.size == 1)
-      if stands_alone { doubled } else { ['\''] + doubled + ['\''] }
-    }
   }
 }
