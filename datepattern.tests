@@ -160,7 +160,7 @@ table Letter | spelling: Str {
 
 data Row { first: Letter, more: List<Letter>, field: Field, not_before: Letter? }
 
-fn by_hand(notation: Notation, rows: [Row]) -> Dialect {
+fn by_hand(notation: Notation, rows: [Row], reserved: [(Letter, Letter)]) -> Dialect {
   var codes = List<Code>()
   for row in rows {
     prefix = if notation is :percent_code { "%" } else { "" }
@@ -173,12 +173,13 @@ fn by_hand(notation: Notation, rows: [Row]) -> Dialect {
     codes.push(code)
   }
 
-  Dialect(notation, codes)
+  Dialect(notation, codes, reserved.map(pair => "{pair.0.spelling}{pair.1.spelling}"))
 }
 
 test "a table written by hand keeps the same promises" (
   notation: Notation,
   rows: List<Row>,
+  reserved: List<(Letter, Letter)>,
   picks: List<(u8, Letter)>,
 ) {
   // The source has a code for each row's field.
@@ -192,7 +193,7 @@ test "a table written by hand keeps the same promises" (
   }
 
   from = Dialect(:percent_code, codes)
-  to = by_hand(notation, rows)
+  to = by_hand(notation, rows, reserved)
   translation = translate(pattern, from, to)
   before = parse(pattern, from)
   after = parse(translation.pattern, to)
@@ -201,4 +202,9 @@ test "a table written by hand keeps the same promises" (
   dropped_fields = translation.losses.count(loss => loss is :dropped_field(_, _))
   expect after.count(piece => piece is :field(_))
     == before.count(piece => piece is :field(_)) - dropped_fields
+
+  if notation is :repeated_letter(_) {
+    expect after.filter(piece => piece is :literal(_))
+      == before.filter(piece => piece is :literal(_))
+  }
 }

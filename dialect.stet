@@ -126,4 +126,9 @@ internal fn Notation.reserves(self, c: Char) -> Bool {
   }
 }
 
+// Returns the notation's quoting, if that's by apostrophes.
+internal fn Notation.apostrophes(self) -> Quoting? {
+  if self is :repeated_letter(quoting) and quoting.opener == '\'' { quoting } else { none }
+}
+
 internal fn is_ascii_letter(c: Char) -> Bool { c is 'a'..='z' | 'A'..='Z' }

@@ -5,7 +5,8 @@
 
 import ./dialect { Dialect }
 import ./fields { Piece }
-import ./grammar { reading }
+import ./grammar { as_literals, reading }
+import ./quotes { can_follow_quote, quote, text_in }
 import ./reader { first_token }
 
 // The pattern is `buffer[start..]`, and the rest is room to grow.
@@ -23,14 +24,54 @@ pub fn Draft.try_prepend(edit self, spelling: [Char], pieces: [Piece], dialect: 
     reading(@chars(), dialect) is some(all) and all == pieces + rest
   }
 
-  @make_room(spelling.size)
-  front = @start - spelling.size
-  @buffer[front..@start].copy_from(spelling)
-
+  front = @place_in_front(spelling)
   token = first_token(@buffer[front..], dialect) else return false
   if token.size != spelling.size or token.pieces != pieces { return false }
   @start = front
   true
+}
+
+// Puts text at the front, in apostrophes. Two pairs can't touch, since 'a''b' has an apostrophe in
+// it, so any quoted text that was at the front goes in the same pair.
+pub fn Draft.prepend_in_apostrophes(edit self, text: [Char], dialect: Dialect) {
+  require text.size > 0, dialect.notation.apostrophes() is not none
+  claim if reading((old self).chars(), dialect) is some(rest) {
+    reading(@chars(), dialect) is some(all) and all == as_literals(text) + rest
+  }
+
+  quoting = dialect.notation.apostrophes() else never
+  joined = text + @remove_quoted_text(dialect)
+  spec after = @chars()
+  @start = @place_in_front(quote(joined, quoting))
+  proof if can_follow_quote(after, quoting) {
+    quotes.quoted_text_reads_back(joined, after, quoting)
+  }
+}
+
+fn Draft.remove_quoted_text(edit self, dialect: Dialect) -> List<Char> {
+  require dialect.notation.apostrophes() is not none
+  claim if reading((old self).chars(), dialect) is some(all) {
+    @chars() is not ['\'', ..]
+      and reading(@chars(), dialect) is some(rest)
+      and all == as_literals(result) + rest
+  }
+
+  if @chars().first() != '\'' { return [] }
+  token = first_token(@chars(), dialect) else return []
+  proof quotes.closing_is_alone(@chars()[1..])
+  @start += token.size
+  text_in(token.pieces)
+}
+
+// Copies a spelling to just before the pattern, and returns where it starts.
+fn Draft.place_in_front(edit self, spelling: [Char]) -> Size {
+  claim @chars() == (old self).chars()
+  claim result <= @start and @buffer[result..] == spelling + @chars()
+
+  @make_room(spelling.size)
+  front = @start - spelling.size
+  @buffer[front..@start].copy_from(spelling)
+  front
 }
 
 fn Draft.make_room(edit self, size: Size) {

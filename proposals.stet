@@ -3,7 +3,7 @@
 
 import ./dialect { Code, Dialect, Quoting }
 import ./fields { Piece }
-import ./outcome { Outcome, accounts_for, accounts_for_end, written_pieces }
+import ./outcome { Outcome, accounts_for, accounts_for_end, output_of, written_pieces }
 import ./quotes { quote, text_in }
 import ./reader { first_token }
 import ./stand_ins { Distance, can_stand_in, distance, exact }
@@ -114,7 +114,7 @@ fn needs_quoting(c: Char, dialect: Dialect) -> Bool {
 
 // Returns the last pieces that go in one pair of quotes, as in 'de la'. Two pairs can't touch,
 // since 'a''b' has an apostrophe in it, so a phrase reaches across any field that will be dropped.
-fn last_phrase(pieces: [Piece], quoting: Quoting, dialect: Dialect) -> [Piece] {
+pub fn last_phrase(pieces: [Piece], quoting: Quoting, dialect: Dialect) -> [Piece] {
   require pieces.size > 0
   claim 1 <= result.size <= pieces.size and result == pieces[pieces.size - result.size..]
 
@@ -135,12 +135,13 @@ fn last_phrase(pieces: [Piece], quoting: Quoting, dialect: Dialect) -> [Piece] {
 fn quoted(phrase: [Piece], quoting: Quoting) -> Proposal {
   claim accounts_for(result.outcomes, phrase)
 
-  Proposal {
-    spelling: quote(text_in(phrase), quoting),
-    outcomes: phrase.map(piece => if piece is :literal(_) {
-      :kept(piece)
-    } else {
-      :dropped(piece)
-    }),
-  }
+  Proposal { spelling: quote(text_in(phrase), quoting), outcomes: text_only(phrase) }
+}
+
+// Keeps a phrase's text, and drops its fields.
+pub fn text_only(phrase: [Piece]) -> List<Outcome> {
+  claim accounts_for(result, phrase)
+  claim output_of(result) == phrase.filter(piece => piece is :literal(_))
+
+  phrase.map(piece => if piece is :literal(_) { :kept(piece) } else { :dropped(piece) })
 }

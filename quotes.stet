@@ -95,3 +95,10 @@ proof fn doubled_text_reads_back(text: [Char], rest: [Char]) {
     doubled_text_reads_back(text[1..], rest)
   }
 }
+
+// Apostrophes hold only text, and the closing one is never followed by another.
+pub proof fn closing_is_alone(chars: [Char]) {
+  claim if up_to_closing(chars) is some(inside) {
+    chars[inside.size..] is not ['\'', ..] and every piece in inside.pieces { piece is :literal(_) }
+  }
+}

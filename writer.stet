@@ -5,7 +5,8 @@ import ./draft { Draft }
 import ./fields { Piece }
 import ./grammar { reading }
 import ./outcome { Outcome, accounts_for, accounts_for_end, output_of, written_pieces }
-import ./proposals { proposals }
+import ./proposals { last_phrase, proposals, text_only }
+import ./quotes { text_in }
 
 pub data Written { pattern: Text, outcomes: List<Outcome> }
 
@@ -45,5 +46,13 @@ fn write_last(pieces: [Piece], dialect: Dialect, edit draft: Draft) -> List<Outc
     if draft.try_prepend(proposal.spelling, written, dialect) { return proposal.outcomes }
   }
 
-  [:dropped(pieces[pieces.size - 1])]
+  // In a table written by hand, text can come straight before quotes that it wasn't planned with.
+  last = pieces[pieces.size - 1]
+  if last is :literal(_) and dialect.notation.apostrophes() is some(quoting) {
+    phrase = last_phrase(pieces, quoting, dialect)
+    draft.prepend_in_apostrophes(text_in(phrase), dialect)
+    return text_only(phrase)
+  }
+
+  [:dropped(last)]
 }

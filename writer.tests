@@ -44,6 +44,15 @@ test "dropping a field doesn't put an apostrophe between the words around it" {
   expect rewrite("a%sb", java) == "'ab'"
 }
 
+test "text joins the quotes after it, where two pairs would touch" {
+  day = Code("d", :day, :zero_padded(2)).unless_before("'")
+  dialect = Dialect(:repeated_letter(each(:apostrophes, :java_apostrophes)), [day], ["--"])
+  expect rewrite("a--", dialect) == "'a-'-"
+  expect rewrite("it's--", dialect) == "'it''s-'-"
+  expect rewrite("a%db", dialect) == "'ab'"
+  expect rewrite("a%d'", dialect) == "'a'''"
+}
+
 test "a field that would merge with the next is spelled another way" {
   expect rewrite("%m%b", java) == "LLMMM"
   expect rewrite("%Y%y", java) == "uuuuyy"
