@@ -7,11 +7,11 @@ must only panic explicitly
 import ./dialect
 import ./fields
 import ./grammar { reading }
+import ./keeping
 import ./losses
 import ./mix_ups
 import ./outcome { Outcome, accounts_for, output_of }
 import ./reader
-import ./refusals
 import ./writer
 
 pub type Piece = fields.Piece
@@ -66,7 +66,7 @@ pub fn translate(pattern: Str, from: Dialect, to: Dialect) -> Translation fails 
   claim if succeeds {
     reading(pattern.char_list(), from) is some(before)
       and reading(result.pattern.char_list(), to) is some(after)
-      and is_honest(result, before, after)
+      and is_faithful(result, before, after, to)
   }
 
   pieces = parse(pattern, from)
@@ -80,7 +80,12 @@ pub fn translate(pattern: Str, from: Dialect, to: Dialect) -> Translation fails 
 }
 
 // What a translation promises, given what the old pattern and the new one mean.
-spec fn is_honest(translation: Translation, before: [Piece], after: [Piece]) -> Bool {
+spec fn is_faithful(
+  translation: Translation,
+  before: [Piece],
+  after: [Piece],
+  to: Dialect,
+) -> Bool {
   if translation.is_exact() and after != before { return false }
   if mix_ups.mixes_week_year_and_month(before)
       and not translation.mix_ups.has(:week_year_with_month) {
@@ -92,6 +97,7 @@ spec fn is_honest(translation: Translation, before: [Piece], after: [Piece]) -> 
     accounts_for(outcomes, before)
       and after == output_of(outcomes)
       and losses.reports_exactly(translation.losses, outcomes)
+      and keeping.keeps_text(outcomes, to)
   }
 }
 
@@ -130,34 +136,4 @@ pub fn parse(pattern: Str, from: Dialect) -> List<Piece> fails PatternError {
   claim if fails error { reader.is_fair(error, pattern.char_list(), from) }
 
   reader.read_pattern(pattern, from)
-}
-
-// A translation can't bring in this mix-up unannounced, either.
-pub proof fn new_pattern_is_warned_of(pattern: Str, from: Dialect, to: Dialect) {
-  claim if translate(pattern, from, to) returns translation
-      and reading(translation.pattern.char_list(), to) is some(after)
-      and mix_ups.mixes_week_year_and_month(after) {
-    translation.mix_ups.has(:week_year_with_month)
-  }
-}
-
-// A code that the source's table doesn't know is refused, wherever it stands outside quotes.
-pub proof fn unknown_code_is_refused(pattern: Str, at: Size, from: Dialect, to: Dialect) {
-  spec chars = pattern.char_list()
-
-  require grammar.is_between_tokens(chars, at, from)
-  require refusals.begins_unknown_code(chars[at..], from)
-
-  claim parse(pattern, from) fails _ and translate(pattern, from, to) fails _
-
-  refusals.unknown_code_has_no_reading(chars, at, from)
-}
-
-// Nor is one passed on as text. Only quoting, or a row of the table, makes text of a percent sign
-// among percent codes, or of a letter among letter codes.
-pub proof fn code_is_never_passed_on_as_text(pattern: Str, from: Dialect) {
-  require refusals.has_no_quotes(pattern.char_list(), from)
-  claim if parse(pattern, from) returns pieces { refusals.has_no_code_as_text(pieces, from) }
-
-  refusals.unquoted_code_is_never_text(pattern.char_list(), from)
 }

@@ -5,7 +5,7 @@
 
 import ./dialect { Dialect }
 import ./fields { Piece }
-import ./grammar { as_literals, reading }
+import ./grammar { as_literals, reading, reads_as }
 import ./quotes { can_follow_quote, quote, text_in }
 import ./reader { first_token }
 
@@ -19,6 +19,7 @@ pub fn Draft.chars(self) -> [Char] { @buffer[@start..] }
 // Puts a spelling at the front, but only if the dialect reads it there as one token of just these
 // pieces. Returns whether it did.
 pub fn Draft.try_prepend(edit self, spelling: [Char], pieces: [Piece], dialect: Dialect) -> Bool {
+  claim result == reads_as(spelling, (old self).chars(), pieces, dialect)
   claim if not result { @chars() == (old self).chars() }
   claim if result and reading((old self).chars(), dialect) is some(rest) {
     reading(@chars(), dialect) is some(all) and all == pieces + rest

@@ -31,6 +31,13 @@ pub spec fn token_at(chars: [Char], dialect: Dialect) -> Lexeme? {
   Lexeme { size: 1, pieces: [:literal(chars[0])] }
 }
 
+// Says whether a spelling, in front of some other characters, is one token of just these pieces.
+pub spec fn reads_as(spelling: [Char], rest: [Char], pieces: [Piece], dialect: Dialect) -> Bool {
+  token_at(spelling + rest, dialect) is some(token)
+    and token.size == spelling.size
+    and token.pieces == pieces
+}
+
 // Says whether the first `at` characters are whole tokens, so that `at` isn't in a code or a quote.
 pub spec fn is_between_tokens(chars: [Char], at: Int, dialect: Dialect) -> Bool {
   claim if result { 0 <= at <= chars.size }

@@ -3,6 +3,8 @@
 
 import ./dialect { Code, Dialect, Quoting }
 import ./fields { Piece }
+import ./grammar { as_literals, reads_as }
+import ./keeping { can_protect, is_plain, keeps_text }
 import ./outcome { Outcome, accounts_for, accounts_for_end, output_of, written_pieces }
 import ./quotes { quote, text_in }
 import ./reader { first_token }
@@ -15,11 +17,39 @@ pub data Proposal { spelling: List<Char>, outcomes: List<Outcome> }
 // unpadded day can't both be kept, and it's better to pad the day than to drop the "_".
 pub fn proposals(pieces: [Piece], dialect: Dialect) -> List<Proposal> {
   require pieces.size > 0
-  claim every proposal in result { accounts_for_end(proposal.outcomes, pieces) }
+  claim every proposal in result { is_sound(proposal, pieces, dialect) }
+  claim offers_text(result, pieces, dialect)
 
   ways = ways_to_write(pieces, dialect)
   harms = ways.map(way => way.harm() + harm_to_previous(way, pieces, dialect))
   harms.sorted_indexes((a, b) => a < b).map(index => ways[index])
+}
+
+// It accounts for the last pieces, and drops no text.
+pub spec fn is_sound(proposal: Proposal, pieces: [Piece], dialect: Dialect) -> Bool {
+  accounts_for_end(proposal.outcomes, pieces) and keeps_text(proposal.outcomes, dialect)
+}
+
+// If the last piece is text that the dialect can protect, one of these is sure to read back.
+pub spec fn offers_text(ways: [Proposal], pieces: [Piece], dialect: Dialect) -> Bool {
+  if pieces.last() is some(:literal(c)) and can_protect(c, dialect) {
+    any way in ways { always_fits(way, dialect) }
+  }
+}
+
+pub spec fn always_fits(way: Proposal, dialect: Dialect) -> Bool {
+  every rest: List<Char> {
+    if is_clear(rest, dialect) { fits(way, rest, dialect) }
+  }
+}
+
+pub spec fn fits(way: Proposal, rest: [Char], dialect: Dialect) -> Bool {
+  reads_as(way.spelling, rest, output_of(way.outcomes), dialect)
+}
+
+// Says whether quoted text can go in front of these characters.
+pub spec fn is_clear(rest: [Char], dialect: Dialect) -> Bool {
+  if dialect.notation is :repeated_letter(quoting) { quotes.can_follow_quote(rest, quoting) }
 }
 
 const harm_of_dropping = 2
@@ -46,7 +76,8 @@ fn harm_to_previous(next: Proposal, pieces: [Piece], dialect: Dialect) -> Int {
 
 fn ways_to_write(pieces: [Piece], dialect: Dialect) -> List<Proposal> {
   require pieces.size > 0
-  claim every proposal in result { accounts_for_end(proposal.outcomes, pieces) }
+  claim every proposal in result { is_sound(proposal, pieces, dialect) }
+  claim offers_text(result, pieces, dialect)
 
   :literal(c) = pieces[pieces.size - 1] else return code_proposals(pieces, dialect)
   literal_proposals(c, pieces, dialect) + code_proposals(pieces, dialect)
@@ -56,7 +87,7 @@ fn ways_to_write(pieces: [Piece], dialect: Dialect) -> List<Proposal> {
 // comes before a shorthand, so "%Y-%m-%d" isn't written as "%F".
 fn code_proposals(pieces: [Piece], dialect: Dialect) -> List<Proposal> {
   require pieces.size > 0
-  claim every proposal in result { accounts_for_end(proposal.outcomes, pieces) }
+  claim every proposal in result { is_sound(proposal, pieces, dialect) }
 
   found = dialect.codes.filter_map(code => propose_code(code, pieces))
   found.sorted_by(proposal => (proposal.distance(), proposal.outcomes.size))
@@ -73,7 +104,10 @@ fn Proposal.distance(self) -> Distance {
 // A code's last piece may be a stand-in, but any before it have to match.
 fn propose_code(code: Code, pieces: [Piece]) -> Proposal? {
   require pieces.size > 0
-  claim if result is some(proposal) { accounts_for_end(proposal.outcomes, pieces) }
+  claim if result is some(proposal) {
+    accounts_for_end(proposal.outcomes, pieces)
+      and every outcome in proposal.outcomes { outcome is not :dropped(_) }
+  }
 
   leading = code.pieces[..code.pieces.size - 1]
   last = try outcome_of(pieces[pieces.size - 1], code.pieces[leading.size])
@@ -94,9 +128,11 @@ fn outcome_of(wanted: Piece, offered: Piece) -> Outcome? {
 
 fn literal_proposals(c: Char, pieces: [Piece], dialect: Dialect) -> List<Proposal> {
   require pieces.last() == :literal(c)
-  claim every proposal in result { accounts_for_end(proposal.outcomes, pieces) }
+  claim every proposal in result { is_sound(proposal, pieces, dialect) }
+  claim offers_text(result, pieces, dialect)
 
   bare = Proposal { spelling: [c], outcomes: [:kept(:literal(c))] }
+  prove if is_plain(c, dialect) { always_fits(bare, dialect) }
 
   match dialect.notation {
     :percent_code if c == '%' => [Proposal { ..bare, spelling: ['%', '%'] }]
@@ -109,6 +145,8 @@ fn literal_proposals(c: Char, pieces: [Piece], dialect: Dialect) -> List<Proposa
 }
 
 fn needs_quoting(c: Char, dialect: Dialect) -> Bool {
+  claim if is_plain(c, dialect) { not result }
+
   dialect.notation.reserves(c) or first_token([c], dialect)?.pieces != [:literal(c)]
 }
 
@@ -117,6 +155,8 @@ fn needs_quoting(c: Char, dialect: Dialect) -> Bool {
 pub fn last_phrase(pieces: [Piece], quoting: Quoting, dialect: Dialect) -> [Piece] {
   require pieces.size > 0
   claim 1 <= result.size <= pieces.size and result == pieces[pieces.size - result.size..]
+  claim if quoting is :backslash { result.size == 1 }
+  claim if quoting is :brackets { not result[..result.size - 1].has(:literal(']')) }
 
   var start = pieces.size - 1
   if quoting is :backslash { return pieces[start..] }
@@ -134,13 +174,50 @@ pub fn last_phrase(pieces: [Piece], quoting: Quoting, dialect: Dialect) -> [Piec
 
 fn quoted(phrase: [Piece], quoting: Quoting) -> Proposal {
   claim accounts_for(result.outcomes, phrase)
+  claim every outcome in result.outcomes { outcome is not :dropped(:literal(_)) }
+  claim every dialect: Dialect {
+    if dialect.notation == :repeated_letter(quoting) and can_quote_phrase(phrase, quoting) {
+      always_fits(result, dialect)
+    }
+  }
 
-  Proposal { spelling: quote(text_in(phrase), quoting), outcomes: text_only(phrase) }
+  text = text_in(phrase)
+  proposal = Proposal { spelling: quote(text, quoting), outcomes: text_only(phrase) }
+  prove if can_quote_phrase(phrase, quoting) { quotes.can_quote(text, quoting) }
+  prove every dialect: Dialect {
+    if dialect.notation == :repeated_letter(quoting) and quotes.can_quote(text, quoting) {
+      always_fits(proposal, dialect)
+    }
+  } by {
+    quotes_always_fit(proposal, text, quoting, dialect)
+  }
+
+  proposal
+}
+
+spec fn can_quote_phrase(phrase: [Piece], quoting: Quoting) -> Bool {
+  phrase.last() is some(:literal(_))
+    and (if quoting is :backslash { phrase.size == 1 })
+    and if quoting is :brackets { not phrase.has(:literal(']')) }
+}
+
+proof fn quotes_always_fit(way: Proposal, text: [Char], quoting: Quoting, dialect: Dialect) {
+  require dialect.notation == :repeated_letter(quoting), quotes.can_quote(text, quoting)
+  require way.spelling == quotes.in_quotes(text, quoting),
+    output_of(way.outcomes) == as_literals(text)
+  claim always_fits(way, dialect)
+
+  prove every rest: List<Char> {
+    if is_clear(rest, dialect) { fits(way, rest, dialect) }
+  } by {
+    quotes.quoted_text_reads_back(text, rest, quoting)
+  }
 }
 
 // Keeps a phrase's text, and drops its fields.
 pub fn text_only(phrase: [Piece]) -> List<Outcome> {
   claim accounts_for(result, phrase)
+  claim every outcome in result { outcome is not :dropped(:literal(_)) }
   claim output_of(result) == phrase.filter(piece => piece is :literal(_))
 
   phrase.map(piece => if piece is :literal(_) { :kept(piece) } else { :dropped(piece) })

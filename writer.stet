@@ -4,14 +4,16 @@ import ./dialect { Dialect }
 import ./draft { Draft }
 import ./fields { Piece }
 import ./grammar { reading }
+import ./keeping { keeps_text }
 import ./outcome { Outcome, accounts_for, accounts_for_end, output_of, written_pieces }
-import ./proposals { last_phrase, proposals, text_only }
+import ./proposals { fits, last_phrase, proposals, text_only }
 import ./quotes { text_in }
 
 pub data Written { pattern: Text, outcomes: List<Outcome> }
 
 pub fn write_pattern(pieces: [Piece], dialect: Dialect) -> Written {
   claim accounts_for(result.outcomes, pieces)
+  claim keeps_text(result.outcomes, dialect)
   claim reading(result.pattern.char_list(), dialect) is some(read_back)
     and read_back == output_of(result.outcomes)
 
@@ -19,6 +21,7 @@ pub fn write_pattern(pieces: [Piece], dialect: Dialect) -> Written {
   while backward.size < pieces.size {
     invariant backward.size <= pieces.size
       and accounts_for(backward.reversed(), pieces[pieces.size - backward.size..])
+    invariant keeps_text(backward, dialect)
     invariant reading(draft.chars(), dialect) is some(so_far)
       and so_far == output_of(backward.reversed())
 
@@ -37,11 +40,17 @@ pub fn write_pattern(pieces: [Piece], dialect: Dialect) -> Written {
 fn write_last(pieces: [Piece], dialect: Dialect, edit draft: Draft) -> List<Outcome> {
   require pieces.size > 0
   claim accounts_for_end(result, pieces)
+  claim keeps_text(result, dialect)
   claim if reading((old draft).chars(), dialect) is some(rest) {
     reading(draft.chars(), dialect) is some(all) and all == output_of(result) + rest
   }
 
-  for proposal in proposals(pieces, dialect) {
+  spec after = draft.chars()
+  ways = proposals(pieces, dialect)
+  for at, proposal in ways {
+    invariant draft.chars() == after
+    invariant every way in ways[..at] { not fits(way, after, dialect) }
+
     written = written_pieces(proposal.outcomes)
     if draft.try_prepend(proposal.spelling, written, dialect) { return proposal.outcomes }
   }

@@ -1,0 +1,86 @@
+// Rules that follow from the claims on `translate` and `parse`, in a caller's terms.
+
+import ./datepattern { Dialect, Piece, parse, translate }
+import ./grammar { reading }
+import ./keeping { can_protect }
+import ./mix_ups
+import ./outcome { Outcome, accounts_for, output_of }
+import ./refusals
+
+// A translation can't bring in this mix-up unannounced, either.
+pub proof fn new_pattern_is_warned_of(pattern: Str, from: Dialect, to: Dialect) {
+  claim if translate(pattern, from, to) returns translation
+      and reading(translation.pattern.char_list(), to) is some(after)
+      and mix_ups.mixes_week_year_and_month(after) {
+    translation.mix_ups.has(:week_year_with_month)
+  }
+}
+
+// A code that the source's table doesn't know is refused, wherever it stands outside quotes.
+pub proof fn unknown_code_is_refused(pattern: Str, at: Size, from: Dialect, to: Dialect) {
+  spec chars = pattern.char_list()
+
+  require grammar.is_between_tokens(chars, at, from)
+  require refusals.begins_unknown_code(chars[at..], from)
+
+  claim parse(pattern, from) fails _ and translate(pattern, from, to) fails _
+
+  refusals.unknown_code_has_no_reading(chars, at, from)
+}
+
+// Nor is one passed on as text. Only quoting, or a row of the table, makes text of a percent sign
+// among percent codes, or of a letter among letter codes.
+pub proof fn code_is_never_passed_on_as_text(pattern: Str, from: Dialect) {
+  require refusals.has_no_quotes(pattern.char_list(), from)
+  claim if parse(pattern, from) returns pieces { refusals.has_no_code_as_text(pieces, from) }
+
+  refusals.unquoted_code_is_never_text(pattern.char_list(), from)
+}
+
+// If the target can protect each character of the text, the new pattern has just the same text.
+pub proof fn text_is_kept(pattern: Str, from: Dialect, to: Dialect) {
+  claim if translate(pattern, from, to) returns translation
+      and reading(pattern.char_list(), from) is some(before)
+      and reading(translation.pattern.char_list(), to) is some(after)
+      and can_protect_text(before, to) {
+    text_of(after) == text_of(before)
+  }
+
+  if reading(pattern.char_list(), from) is some(before) and can_protect_text(before, to) {
+    prove every outcomes: List<Outcome> {
+      if accounts_for(outcomes, before) and keeping.keeps_text(outcomes, to) {
+        text_of(output_of(outcomes)) == text_of(before)
+      }
+    } by {
+      same_text(outcomes, before, to)
+    }
+  }
+}
+
+// Apostrophes and backslashes protect any character, and so do percent codes if nothing's reserved.
+pub proof fn quoting_protects_everything(c: Char, to: Dialect) {
+  require to.notation is :repeated_letter(:apostrophes | :java_apostrophes | :backslash)
+    or (to.notation is :repeated_letter(:brackets) and c != ']')
+    or (to.notation is :percent_code and to.reserved.is_empty())
+  claim can_protect(c, to)
+}
+
+spec fn text_of(pieces: [Piece]) -> [Piece] { pieces.filter(piece => piece is :literal(_)) }
+
+spec fn can_protect_text(pieces: [Piece], to: Dialect) -> Bool {
+  every piece in pieces {
+    if piece is :literal(c) { can_protect(c, to) }
+  }
+}
+
+proof fn same_text(outcomes: [Outcome], before: [Piece], to: Dialect) {
+  claim if accounts_for(outcomes, before)
+      and keeping.keeps_text(outcomes, to)
+      and can_protect_text(before, to) {
+    text_of(output_of(outcomes)) == text_of(before)
+  }
+
+  if outcomes.size > 0 and before.size > 0 {
+    same_text(outcomes[..outcomes.size - 1], before[..before.size - 1], to)
+  }
+}
