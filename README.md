@@ -78,6 +78,7 @@ These hold for every pattern and every pair of tables, including your own. "Read
 - Every translation, exact or not, reads back as the old pattern's pieces in order, each of them kept, dropped, or (for a field) replaced by one field. So literal text never turns into a field, and adjacent fields never merge.
 - The losses name each field and each character that was dropped or replaced, once and in order, and nothing else. A calendar year, a month or a day of the month or year is only ever replaced by another style of itself.
 - A target that quotes with apostrophes or backslashes keeps all text. So does one with percent codes and nothing reserved, and one with brackets keeps all but perhaps `]`. Any target keeps a character that begins none of its codes, quotes or reserved spellings.
+- A field is kept if the target has a code for just that field, and it stands apart: on each side is the pattern's end or text that the target keeps, and the text after it can't run into that code. A pattern of only such fields and text translates exactly. keeping.stet has the conditions.
 - A week-based year and a month, anywhere in the old pattern or the new one, always draw a warning. `%c` and `%x` count as a month.
 - Outside quotes, a percent code, a run of letters or a reserved spelling that no row covers is refused, and never passed on as text.
 - `parse` and `translate` fail only for that or for an unfinished quote, and the error points at the first one. `translate_strict` succeeds just when there's no warning.
@@ -85,6 +86,6 @@ These hold for every pattern and every pair of tables, including your own. "Read
 
 ## What's only tested
 - That the included tables, and the rules in grammar.stet, agree with the real formatters. test/real_formatters.py compares about 150,000 patterns, at three moments each, with glibc, Python, GNU date, ICU, Java and Go, in English. `posix` is only compared with glibc. Brackets and backslashes are only tested by examples.
-- That a translation keeps all that it can, and picks the nearest stand-in. The writer looks one piece ahead, so in a rare pile-up of colliding codes it may report a loss that a full search would avoid.
+- That fields which touch are kept where they can be, as are fractions in Go and fields beside a `-`, `.` or `,` there, and that the nearest stand-in is picked. The writer looks one piece ahead, so in a rare pile-up of colliding codes it may report a loss that a full search would avoid.
 - How dropped characters are grouped into losses, the cause that a loss gives, the wording of warnings, and the other mix-ups.
 - That the time it takes is proportional to the pattern's size. A megabyte takes a few seconds.

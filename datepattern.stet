@@ -97,7 +97,9 @@ spec fn is_faithful(
     accounts_for(outcomes, before)
       and after == output_of(outcomes)
       and losses.reports_exactly(translation.losses, outcomes)
+      and translation.is_exact() == (every outcome in outcomes { outcome is :kept(_) })
       and keeping.keeps_text(outcomes, to)
+      and keeping.keeps_fields(outcomes, before, 0, to)
   }
 }
 

@@ -19,7 +19,7 @@ pub spec data Lexeme { size: Int, pieces: List<Piece> }
 
 // A pattern begins with quoted text, or else with a code, or else with one character of text.
 pub spec fn token_at(chars: [Char], dialect: Dialect) -> Lexeme? {
-  claim if result is some(token) { 1 <= token.size <= chars.size }
+  claim if result is some(token) { 1 <= token.size <= chars.size and token.pieces.size > 0 }
 
   if chars.size == 0 { return none }
   if opens_quote(chars, dialect.notation) { return quoted_at(chars, dialect.notation) }

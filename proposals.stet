@@ -3,8 +3,8 @@
 
 import ./dialect { Code, Dialect, Quoting }
 import ./fields { Piece }
-import ./grammar { as_literals, reads_as }
-import ./keeping { can_protect, is_plain, keeps_text }
+import ./grammar { as_literals, reads_as, spelled }
+import ./keeping { can_protect, has_code, is_plain, leaves_room }
 import ./outcome { Outcome, accounts_for, accounts_for_end, output_of, written_pieces }
 import ./quotes { quote, text_in }
 import ./reader { first_token }
@@ -19,15 +19,52 @@ pub fn proposals(pieces: [Piece], dialect: Dialect) -> List<Proposal> {
   require pieces.size > 0
   claim every proposal in result { is_sound(proposal, pieces, dialect) }
   claim offers_text(result, pieces, dialect)
+  claim if leaves_room(pieces[..pieces.size - 1], dialect) {
+    every code in dialect.codes {
+      if code.pieces == [pieces[pieces.size - 1]] { comes_before_stand_ins(code, result) }
+    }
+  }
 
   ways = ways_to_write(pieces, dialect)
   harms = ways.map(way => way.harm() + harm_to_previous(way, pieces, dialect))
   harms.sorted_indexes((a, b) => a < b).map(index => ways[index])
 }
 
-// It accounts for the last pieces, and drops no text.
-pub spec fn is_sound(proposal: Proposal, pieces: [Piece], dialect: Dialect) -> Bool {
-  accounts_for_end(proposal.outcomes, pieces) and keeps_text(proposal.outcomes, dialect)
+spec fn is_sound(proposal: Proposal, pieces: [Piece], dialect: Dialect) -> Bool {
+  accounts_for_end(proposal.outcomes, pieces) and loses_little(proposal.outcomes, dialect)
+}
+
+// Only the last piece may be replaced, and only a field that has no code may be dropped.
+pub spec fn loses_little(outcomes: [Outcome], dialect: Dialect) -> Bool {
+  every i, outcome in outcomes {
+    match outcome {
+      :kept(_) => true
+      :replaced(_, _) => i == outcomes.size - 1
+      :dropped(piece) => piece is :field(_) and not has_code(piece, dialect)
+    }
+  }
+}
+
+pub spec fn comes_before_stand_ins(code: Code, ways: [Proposal]) -> Bool {
+  any at, way in ways {
+    spells(way, code)
+      and every earlier in ways[..at] { earlier.outcomes.last() is not some(:replaced(_, _)) }
+  }
+}
+
+// The proposal is to write this code, for just the piece that it stands for.
+pub spec fn spells(way: Proposal, code: Code) -> Bool {
+  way.spelling == spelled(code.spelling)
+    and way.outcomes is [:kept(piece)]
+    and code.pieces == [piece]
+}
+
+spec fn offers_codes(ways: [Proposal], pieces: [Piece], dialect: Dialect) -> Bool {
+  every code in dialect.codes {
+    if code.pieces.size == 1 and code.pieces.last() == pieces.last() {
+      any way in ways { spells(way, code) }
+    }
+  }
 }
 
 // If the last piece is text that the dialect can protect, one of these is sure to read back.
@@ -60,11 +97,19 @@ fn Proposal.harm(self) -> Int {
 
 fn harm_to_previous(next: Proposal, pieces: [Piece], dialect: Dialect) -> Int {
   require next.outcomes.size <= pieces.size
+  claim 0 <= result <= harm_of_dropping
+  claim if leaves_room(pieces[..pieces.size - next.outcomes.size], dialect)
+      and is_clear(next.spelling, dialect) {
+    result == 0
+  }
 
   before = pieces[..pieces.size - next.outcomes.size]
   if before.is_empty() { return 0 }
 
-  for way in ways_to_write(before, dialect) {
+  ways = ways_to_write(before, dialect)
+  for at, way in ways {
+    invariant every tried in ways[..at] { not fits(tried, next.spelling, dialect) }
+
     token = first_token(way.spelling + copy next.spelling, dialect)
     if token?.size == way.spelling.size and token?.pieces == written_pieces(way.outcomes) {
       return way.harm()
@@ -78,6 +123,7 @@ fn ways_to_write(pieces: [Piece], dialect: Dialect) -> List<Proposal> {
   require pieces.size > 0
   claim every proposal in result { is_sound(proposal, pieces, dialect) }
   claim offers_text(result, pieces, dialect)
+  claim offers_codes(result, pieces, dialect)
 
   :literal(c) = pieces[pieces.size - 1] else return code_proposals(pieces, dialect)
   literal_proposals(c, pieces, dialect) + code_proposals(pieces, dialect)
@@ -88,6 +134,7 @@ fn ways_to_write(pieces: [Piece], dialect: Dialect) -> List<Proposal> {
 fn code_proposals(pieces: [Piece], dialect: Dialect) -> List<Proposal> {
   require pieces.size > 0
   claim every proposal in result { is_sound(proposal, pieces, dialect) }
+  claim offers_codes(result, pieces, dialect)
 
   found = dialect.codes.filter_map(code => propose_code(code, pieces))
   found.sorted_by(proposal => (proposal.distance(), proposal.outcomes.size))
@@ -106,7 +153,12 @@ fn propose_code(code: Code, pieces: [Piece]) -> Proposal? {
   require pieces.size > 0
   claim if result is some(proposal) {
     accounts_for_end(proposal.outcomes, pieces)
-      and every outcome in proposal.outcomes { outcome is not :dropped(_) }
+      and proposal.outcomes.last() is not some(:dropped(_))
+      and every outcome in proposal.outcomes[..proposal.outcomes.size - 1] { outcome is :kept(_) }
+  }
+
+  claim if code.pieces == [pieces[pieces.size - 1]] {
+    result is some(proposal) and spells(proposal, code)
   }
 
   leading = code.pieces[..code.pieces.size - 1]
@@ -155,6 +207,10 @@ fn needs_quoting(c: Char, dialect: Dialect) -> Bool {
 pub fn last_phrase(pieces: [Piece], quoting: Quoting, dialect: Dialect) -> [Piece] {
   require pieces.size > 0
   claim 1 <= result.size <= pieces.size and result == pieces[pieces.size - result.size..]
+  claim every piece in result[..result.size - 1] {
+    if piece is :field(_) { not has_code(piece, dialect) }
+  }
+
   claim if quoting is :backslash { result.size == 1 }
   claim if quoting is :brackets { not result[..result.size - 1].has(:literal(']')) }
 
@@ -174,7 +230,7 @@ pub fn last_phrase(pieces: [Piece], quoting: Quoting, dialect: Dialect) -> [Piec
 
 fn quoted(phrase: [Piece], quoting: Quoting) -> Proposal {
   claim accounts_for(result.outcomes, phrase)
-  claim every outcome in result.outcomes { outcome is not :dropped(:literal(_)) }
+  claim drops_just_fields(result.outcomes)
   claim every dialect: Dialect {
     if dialect.notation == :repeated_letter(quoting) and can_quote_phrase(phrase, quoting) {
       always_fits(result, dialect)
@@ -217,8 +273,12 @@ proof fn quotes_always_fit(way: Proposal, text: [Char], quoting: Quoting, dialec
 // Keeps a phrase's text, and drops its fields.
 pub fn text_only(phrase: [Piece]) -> List<Outcome> {
   claim accounts_for(result, phrase)
-  claim every outcome in result { outcome is not :dropped(:literal(_)) }
+  claim drops_just_fields(result)
   claim output_of(result) == phrase.filter(piece => piece is :literal(_))
 
   phrase.map(piece => if piece is :literal(_) { :kept(piece) } else { :dropped(piece) })
+}
+
+spec fn drops_just_fields(outcomes: [Outcome]) -> Bool {
+  every outcome in outcomes { outcome is :kept(:literal(_)) | :dropped(:field(_)) }
 }

@@ -65,6 +65,18 @@ pub proof fn quoting_protects_everything(c: Char, to: Dialect) {
   claim can_protect(c, to)
 }
 
+// A pattern of text that the target can protect, and of fields that stand apart, loses nothing.
+pub proof fn well_spaced_pattern_is_exact(pattern: Str, from: Dialect, to: Dialect) {
+  claim if translate(pattern, from, to) returns translation
+      and reading(pattern.char_list(), from) is some(before)
+      and can_protect_text(before, to)
+      and every at, piece in before {
+        piece is :literal(_) or keeping.stands_apart(before, at, to)
+      } {
+    translation.is_exact()
+  }
+}
+
 spec fn text_of(pieces: [Piece]) -> [Piece] { pieces.filter(piece => piece is :literal(_)) }
 
 spec fn can_protect_text(pieces: [Piece], to: Dialect) -> Bool {

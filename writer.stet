@@ -3,8 +3,8 @@
 import ./dialect { Dialect }
 import ./draft { Draft }
 import ./fields { Piece }
-import ./grammar { reading }
-import ./keeping { keeps_text }
+import ./grammar { reading, reads_as, spelled }
+import ./keeping { has_code, keeps_fields, keeps_text, leaves_room }
 import ./outcome { Outcome, accounts_for, accounts_for_end, output_of, written_pieces }
 import ./proposals { fits, last_phrase, proposals, text_only }
 import ./quotes { text_in }
@@ -14,6 +14,7 @@ pub data Written { pattern: Text, outcomes: List<Outcome> }
 pub fn write_pattern(pieces: [Piece], dialect: Dialect) -> Written {
   claim accounts_for(result.outcomes, pieces)
   claim keeps_text(result.outcomes, dialect)
+  claim keeps_fields(result.outcomes, pieces, 0, dialect)
   claim reading(result.pattern.char_list(), dialect) is some(read_back)
     and read_back == output_of(result.outcomes)
 
@@ -22,11 +23,15 @@ pub fn write_pattern(pieces: [Piece], dialect: Dialect) -> Written {
     invariant backward.size <= pieces.size
       and accounts_for(backward.reversed(), pieces[pieces.size - backward.size..])
     invariant keeps_text(backward, dialect)
+    invariant keeps_fields(backward.reversed(), pieces, pieces.size - backward.size, dialect)
     invariant reading(draft.chars(), dialect) is some(so_far)
       and so_far == output_of(backward.reversed())
 
-    outcomes = write_last(pieces[..pieces.size - backward.size], dialect, edit draft)
+    spec end = pieces.size - backward.size
     spec later = backward.reversed()
+    proof apart_field_fits(pieces, end, later, draft.chars(), dialect)
+    outcomes = write_last(pieces[..pieces.size - backward.size], dialect, edit draft)
+    prove keeps_fields(outcomes, pieces, end - outcomes.size, dialect)
     backward.append(outcomes.reversed())
 
     // The new outcomes go in front of the others, just as their token did.
@@ -41,6 +46,14 @@ fn write_last(pieces: [Piece], dialect: Dialect, edit draft: Draft) -> List<Outc
   require pieces.size > 0
   claim accounts_for_end(result, pieces)
   claim keeps_text(result, dialect)
+  claim every outcome in result[..result.size - 1] {
+    outcome is :kept(_) or not has_code(outcome.wanted(), dialect)
+  }
+
+  claim if has_fitting_code(pieces, (old draft).chars(), dialect) {
+    result.last() is some(:kept(_))
+  }
+
   claim if reading((old draft).chars(), dialect) is some(rest) {
     reading(draft.chars(), dialect) is some(all) and all == output_of(result) + rest
   }
@@ -64,4 +77,44 @@ fn write_last(pieces: [Piece], dialect: Dialect, edit draft: Draft) -> List<Outc
   }
 
   [:dropped(last)]
+}
+
+// The last piece has a code that reads back in front of `rest`, and no need to make room.
+spec fn has_fitting_code(pieces: [Piece], rest: [Char], dialect: Dialect) -> Bool {
+  pieces.size > 0
+    and leaves_room(pieces[..pieces.size - 1], dialect)
+    and any code in dialect.codes {
+      code.pieces == [pieces[pieces.size - 1]]
+        and reads_as(spelled(code.spelling), rest, code.pieces, dialect)
+    }
+}
+
+proof fn apart_field_fits(
+  pieces: [Piece],
+  end: Int,
+  later: [Outcome],
+  rest: [Char],
+  dialect: Dialect,
+) {
+  require 1 <= end <= pieces.size, accounts_for(later, pieces[end..]), keeps_text(later, dialect)
+  require reading(rest, dialect) is some(so_far) and so_far == output_of(later)
+  claim if keeping.stands_apart(pieces, end - 1, dialect) {
+    has_fitting_code(pieces[..end], rest, dialect)
+  }
+
+  prove every code in dialect.codes {
+    if keeping.is_set_off(code, pieces[end..], dialect) {
+      reads_as(spelled(code.spelling), rest, code.pieces, dialect)
+    }
+  } by {
+    if later.size > 0 {
+      prove later[0] is :kept(piece) and piece == pieces[end]
+      prove later == later[..1] + later[1..]
+      prove output_of(later) == output_of(later[..1]) + output_of(later[1..])
+      prove output_of(later[..1]) == [pieces[end]]
+    }
+
+    prove output_of(later).first() == pieces[end..].first()
+    keeping.set_off_code_reads_back(code, rest, pieces[end..], dialect)
+  }
 }
