@@ -1,6 +1,6 @@
 #!/usr/bin/env python3
 """Checks the included tables, and translations into them, against the formatters they describe."""
-import datetime, json, os, shutil, subprocess, sys, tempfile, time, zoneinfo
+import datetime, json, os, re, shutil, subprocess, sys, tempfile, time, zoneinfo
 
 END = "\x1e"
 HERE = "test/formatters"
@@ -33,31 +33,63 @@ def gnu_date(patterns, zone, seconds, nanoseconds):
     return results
 
 
+DAY_JS = {"YYYY": "%Y", "YY": "%y", "M": "%-m", "MM": "%m", "MMM": "%b", "MMMM": "%B", "D": "%-d", "DD": "%d", "HH": "%H", "mm": "%M", "A": "%p"}
+PHP = {"Y": "%Y", "y": "%y", "n": "%-m", "m": "%m", "M": "%b", "F": "%B", "j": "%-d", "d": "%d", "H": "%H", "i": "%M", "A": "%p"}
+
+
+def imitation(tokens, codes):
+    """Stands in for a formatter that isn't needed here. The regex's first group is quoted text."""
+    def format_all(patterns, *moment):
+        values = dict(zip(codes, python(codes.values(), *moment)))
+        return [re.sub(tokens, lambda token: token[1] or values[token[0]], each, flags=re.DOTALL) for each in patterns]
+    return format_all
+
+
+def has(*tools):
+    return all(map(shutil.which, tools))
+
+
 def program(*command):
     def format_all(patterns, *moment):
         return run(*command, *map(str, moment), input="".join(each + END for each in patterns)).split(END)[:-1]
     return format_all
 
 
-def main(folder):
-    missing = [tool for tool in ["gcc", "go", "javac", "pkg-config"] if not shutil.which(tool)]
-    if missing or subprocess.run(["pkg-config", "--exists", "icu-i18n"]).returncode != 0:
-        with open(os.environ["SKIP_FILE"], "w") as file:
-            file.write(f"needs {', '.join(missing) or 'ICU'}")
-        return 0
-
-    run("stet", "build", f"{HERE}/cases.stet", "-o", f"{folder}/cases")
+def icu(folder):
+    if not has("gcc", "pkg-config") or subprocess.run(["pkg-config", "--exists", "icu-i18n"]).returncode != 0:
+        return None
     run("gcc", f"{HERE}/format.c", "-o", f"{folder}/icu", *run("pkg-config", "--cflags", "--libs", "icu-i18n", "icu-uc").split())
-    run("go", "build", "-o", f"{folder}/go", f"{HERE}/format.go", env={**os.environ, "GOCACHE": f"{folder}/cache"})
+    return program(f"{folder}/icu")
+
+
+def java(folder):
+    if not has("javac", "java"):
+        return None
     run("javac", "-d", folder, f"{HERE}/Format.java")
+    return program("java", "-cp", folder, "Format")
+
+
+def go(folder):
+    if not has("go"):
+        return None
+    run("go", "build", "-o", f"{folder}/go", f"{HERE}/format.go", env={**os.environ, "GOCACHE": f"{folder}/cache"})
+    return program(f"{folder}/go")
+
+
+def main(folder):
+    run("stet", "build", f"{HERE}/cases.stet", "-o", f"{folder}/cases")
     formatters = {
         "posix": c_library, "glibc": c_library, "python": python, "gnu_date": gnu_date,
-        "unicode": program(f"{folder}/icu"), "java": program("java", "-cp", folder, "Format"), "go": program(f"{folder}/go"),
+        "unicode": icu(folder), "java": java(folder), "go": go(folder),
+        "day_js": imitation(r"\[([^\]]+)]|YYYY|YY|M{1,4}|D{1,2}|HH|mm|A", DAY_JS),
+        "php": imitation(r"\\(.)|[A-Za-z]", PHP),
     }
 
     checked = wrong = 0
     for line in run(f"{folder}/cases").splitlines():
         batch = json.loads(line)
+        if not formatters[batch["dialect"]]:
+            continue
         printed = formatters[batch["dialect"]](batch["patterns"], batch["zone_id"], batch["seconds"], batch["nanoseconds"])
         rows = list(zip(batch["patterns"], batch["expected"], printed, strict=True))
         differing = [row for row in rows if row[1] != row[2]]
@@ -67,7 +99,15 @@ def main(folder):
         wrong += len(differing)
 
     print(f"{wrong} of {checked} were wrong")
-    return 1 if wrong or not checked else 0
+    if wrong or not checked:
+        return 1
+
+    # The rest have passed, but the run counts as skipped so that the gap is seen.
+    missing = [name for name, formatter in formatters.items() if not formatter]
+    if missing:
+        with open(os.environ.get("SKIP_FILE", "/dev/stderr"), "w") as file:
+            file.write(f"no tools for {', '.join(missing)}; the other dialects passed\n")
+    return 0
 
 
 with tempfile.TemporaryDirectory() as folder:

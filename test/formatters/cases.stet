@@ -1,5 +1,5 @@
 // Prints, as lines of JSON, patterns and what each dialect's real formatter should make of them.
-import datepattern { Dialect, parse, translate }
+import datepattern { Code, Dialect, Quoting, parse, translate }
 import json { Json }
 import random
 import datepattern/dialects
@@ -26,10 +26,26 @@ const included: List<(Text, Dialect)> = [
   ("go", dialects.go),
 ]
 
+// No included table quotes with brackets or backslashes, so these two stand for those that do.
+fn by_hand() -> List<(Text, Dialect)> {
+  day_js = table_of(:brackets, "YYYY YY M MM MMM MMMM D DD HH mm A")
+  php = table_of(:backslash, "Y y n m M F j d H i A")
+  [("day_js", day_js), ("php", php)]
+}
+
+// The spellings are for the same fields as these percent codes.
+fn table_of(quoting: Quoting, spellings: Str) -> Dialect {
+  fields = parse("%Y%y%-m%m%b%B%-d%d%H%M%p", dialects.glibc)
+  var codes = List<Code>()
+  for i, spelling in spellings.words().list() { codes.push(Code { spelling, pieces: [fields[i]] }) }
+  Dialect(:repeated_letter(quoting), codes)
+}
+
 // Text that some dialect treats specially, or that's close to one of its codes.
 const marks = `'|''|'at'|'o''clock'|%%|%|[|]|#|{|\| |_|.|,|-|:`
+const quotes = `[at]|[D]|[[]|[]|\d|\\`
 const fragments = "é|T|Z|d|f|uary|day|Jan|Mon|MST|P|M|0|00000|1|2|5|6|7|9|99999"
-const awkward: List<Text> = "{marks}|{fragments}".split('|').map(part => "{part}")
+const awkward: List<Text> = "{marks}|{quotes}|{fragments}".split('|').map(part => "{part}")
 
 // Returns each of the dialect's codes, and the random jumbles of codes and text that it accepts.
 fn valid_patterns(dialect: Dialect, edit rng: random.Rng, tries: Int) -> List<Text> {
@@ -53,12 +69,13 @@ fn valid_patterns(dialect: Dialect, edit rng: random.Rng, tries: Int) -> List<Te
 
 fn main() {
   var rng = random.new(1)
-  for (name, target) in included {
+  tables = included + by_hand()
+  for (name, target) in tables {
     // Each pattern is paired with the pieces that it should print. For an exact translation, those
     // are the source's.
     var cases =
       valid_patterns(target, edit rng, 10_000).map(pattern => (pattern, parse(pattern, target)))
-    for (_, source) in included {
+    for (_, source) in tables {
       for pattern in valid_patterns(source, edit rng, 2_000) {
         translation = translate(pattern, source, target)
         pieces = if translation.is_exact() {
