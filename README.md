@@ -85,7 +85,7 @@ These hold for every pattern and every pair of tables, including your own. "Read
 - `translate` always finishes, and never panics.
 
 ## What's only tested
-- That the included tables, and the rules in grammar.stet, agree with the real formatters. test/real_formatters.py compares about 200,000 patterns, at three moments each, with glibc, Python, GNU date, ICU, Java and Go, in English. `posix` is only compared with glibc. Brackets and backslashes are compared with small imitations of Day.js and PHP, and not with those programs. If the tools for ICU, Java or Go are missing, it checks the rest, and then reports itself as skipped.
+- That the included tables, and the rules in grammar.stet, agree with the real formatters. test/real_formatters.py compares about 200,000 patterns, at three moments each, with glibc, Python, GNU date, ICU, Java and Go, in English. `posix` is only compared with glibc. Brackets and backslashes are compared with small imitations of Day.js and PHP, and not with those programs. If the tools for ICU, Java or Go are missing, it checks the rest, and then reports itself as skipped. Each of their codes is also tested against a recording of what they printed, which needs no tools.
 - That fields which touch are kept where they can be, as are fractions in Go and fields beside a `-`, `.` or `,` there, and that the nearest stand-in is picked. The writer looks one piece ahead, so in a rare pile-up of colliding codes it may report a loss that a full search would avoid.
 - How dropped characters are grouped into losses, the cause that a loss gives, the wording of warnings, and the other mix-ups.
 - That the time it takes is proportional to the pattern's size. A megabyte takes a few seconds.

@@ -1,9 +1,13 @@
 #!/usr/bin/env python3
-"""Checks the included tables, and translations into them, against the formatters they describe."""
+"""Checks the included tables, and translations into them, against the formatters they describe.
+
+With --record, it also saves what ICU, Java and Go print for each code, for formatters/cases.tests.
+"""
 import datetime, json, os, re, shutil, subprocess, sys, tempfile, time, zoneinfo
 
 END = "\x1e"
 HERE = "test/formatters"
+RECORDED = ["unicode", "java", "go"]
 
 
 def run(*command, **options):
@@ -86,6 +90,7 @@ def main(folder):
     }
 
     checked = wrong = 0
+    recording = {}
     for line in run(f"{folder}/cases").splitlines():
         batch = json.loads(line)
         if not formatters[batch["dialect"]]:
@@ -95,6 +100,9 @@ def main(folder):
         differing = [row for row in rows if row[1] != row[2]]
         for pattern, expected, actual in sorted(set(differing), key=lambda row: len(row[0]))[:8]:
             print(f"{batch['dialect']}: {pattern!r} printed {actual!r}, and not {expected!r}")
+        if batch["dialect"] in RECORDED:
+            for pattern, _, actual in rows[:batch["code_count"]]:
+                recording.setdefault((batch["dialect"], pattern), []).append(actual)
         checked += len(rows)
         wrong += len(differing)
 
@@ -107,6 +115,9 @@ def main(folder):
     if missing:
         with open(os.environ.get("SKIP_FILE", "/dev/stderr"), "w") as file:
             file.write(f"no tools for {', '.join(missing)}; the other dialects passed\n")
+    elif "--record" in sys.argv:
+        with open(f"{HERE}/recorded.txt", "w", encoding="utf-8") as file:
+            file.writelines("|".join([*key, *printed]) + "\n" for key, printed in recording.items())
     return 0
 
 

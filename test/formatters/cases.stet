@@ -3,13 +3,14 @@ import datepattern { Code, Dialect, Quoting, parse, translate }
 import json { Json }
 import random
 import datepattern/dialects
-import ./model { samples }
+import ./model { Sample, samples }
 
 data Batch {
   dialect: Text,
   zone_id: Text,
   seconds: Int,
   nanoseconds: Int,
+  code_count: Int,  // The first patterns are the table's codes, each by itself.
   patterns: List<Text>,
   expected: List<Text>,
 }
@@ -67,6 +68,10 @@ fn valid_patterns(dialect: Dialect, edit rng: random.Rng, tries: Int) -> List<Te
   patterns
 }
 
+fn samples_for(dialect_name: Str) -> List<Sample> {
+  samples.map(usual => if dialect_name == "unicode" { usual.as_icu_names_it() } else { usual })
+}
+
 fn main() {
   var rng = random.new(1)
   tables = included + by_hand()
@@ -88,13 +93,13 @@ fn main() {
       }
     }
 
-    for usual in samples {
-      sample = if name == "unicode" { usual.as_icu_names_it() } else { usual }
+    for sample in samples_for(name) {
       Console.print(json.encode(Batch {
         dialect: name,
         zone_id: sample.zone_id,
         seconds: sample.number(:unix_seconds),
         nanoseconds: sample.nanoseconds,
+        code_count: target.codes.size,
         patterns: cases.map(((pattern, _)) => pattern),
         expected: cases.map(((_, pieces)) => sample.print(pieces)),
       }))
