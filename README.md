@@ -76,7 +76,7 @@ These hold for every pattern and every pair of tables, including your own. "Read
 - `parse` reads a pattern just as those rules say, in each notation and each kind of quoting.
 - A translation marked exact reads back as the same fields and literals.
 - Every translation, exact or not, reads back as the old pattern's pieces in order, each of them kept, dropped, or (for a field) replaced by one field. So literal text never turns into a field, and adjacent fields never merge.
-- The losses name each field and each character that was dropped or replaced, once and in order, and nothing else. A calendar year, a month or a day of the month or year is only ever replaced by another style of itself.
+- The losses name each field and each character that was dropped or replaced, once and in order, and nothing else. A field is only replaced by another style of itself, or by one that NOTES.md lists as counting the same thing. A calendar year, a month or a day of the month or year always keeps its meaning.
 - A target that quotes with apostrophes or backslashes keeps all text. So does one with percent codes and nothing reserved, and one with brackets keeps all but perhaps `]`. Any target keeps a character that begins none of its codes, quotes or reserved spellings.
 - A field is kept if the target has a code for just that field, and it stands apart: on each side is the pattern's end or text that the target keeps, and the text after it can't run into that code. A pattern of only such fields and text translates exactly. keeping.stet has the conditions.
 - A week-based year and a month, anywhere in the old pattern or the new one, always draw a warning. `%c` and `%x` count as a month.

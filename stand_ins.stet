@@ -20,10 +20,26 @@ pub fn can_stand_in(wanted: Field, offered: Field) -> Bool {
     offered.meaning == wanted.meaning
   }
 
+  claim result == (offered != wanted and count_the_same(wanted.meaning, offered.meaning))
+
   offered != wanted and family(offered.meaning) == family(wanted.meaning)
 }
 
 spec fn is_calendar(meaning: Meaning) -> Bool { meaning is :year | :month | :day | :day_of_year }
+
+// The list in NOTES.md, stated apart from `family` since the other claims call `can_stand_in`.
+spec fn count_the_same(a: Meaning, b: Meaning) -> Bool {
+  groups: List<List<Meaning>> = [
+    [:iso_week, :local_week, :week_from_sunday, :week_from_monday],
+    [:iso_week_year, :local_week_year],
+    [:iso_weekday, :weekday_from_sunday, :local_weekday],
+    [:hour_0_to_23, :hour_1_to_24],
+    [:hour_1_to_12, :hour_0_to_11],
+    [:zone, :zone_id],
+  ]
+
+  a == b or any group in groups { group.has(a) and group.has(b) }
+}
 
 // Lower is nearer. Any style of the same meaning is nearer than another meaning.
 pub fn distance(wanted: Field, offered: Field) -> Distance {
