@@ -129,10 +129,23 @@ test "a strict translation fails on any warning" {
   expect translate_strict("%Q", posix, java) fails PatternError { .. }
 }
 
+test "a strict translation's failure lists its warnings" {
+  translation = translate("hh 'o1'", java, go)
+  expect HasWarnings { translation }.text()
+    == `left out the text "1", which the target would misread; `
+      + "a 12-hour clock has no AM/PM marker, so morning and evening look the same"
+}
+
 test "a long pattern takes time in proportion to its size" {
   unit = each("%d at ", "a", " ", "'", "%d", "a%s")
   translation = translate(unit.repeat(20_000), glibc, each(java, go))
   expect translation.pattern.size >= 20_000
+}
+
+test "a long phrase joins the quotes after it in one step" {
+  target = Dialect(:repeated_letter(:apostrophes), [], ["--"])
+  translation = translate("a--".repeat(20_000), glibc, target)
+  expect translation.is_exact() and translation.pattern.size == 60_002
 }
 
 test "the text that's reported as dropped is just what's missing" (picks: List<u8>) {

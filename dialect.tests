@@ -13,3 +13,8 @@ test "a letter code can't have its dialect's quote in it" {
   expect Dialect(:repeated_letter(:apostrophes), [day("d'")]) fails :wrong_notation("d'")
   expect Dialect(:repeated_letter(:brackets), [day("d'")]).codes.size == 1
 }
+
+test "a table's errors name the code" {
+  expect TableError.repeated("%d").text() == `the table has "%d" twice`
+  expect TableError.wrong_notation("d").text() == `"d" can't be a code in the table's notation`
+}

@@ -54,6 +54,7 @@ test "apostrophes quote text" {
   dialect = each(java, unicode)
   expect read_pattern("'o''clock' '' '''d'''", dialect) == literals("o'clock ' 'd'")
   expect refusal("d 'at''", dialect) == PatternError { at: 2, fault: :unclosed_quote }
+  expect refusal("d 'at", dialect)?.text() == "the quoting at character 3 isn't finished"
 }
 
 test "Java and Unicode differ over a run of apostrophes" {
