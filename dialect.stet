@@ -82,7 +82,6 @@ pub fn Dialect.new(
 ) -> Dialect fails TableError {
   var seen = Set<Text>()
   for at, code in codes {
-    invariant is_valid_table(codes[..at], notation)
     invariant every earlier in codes[..at] { seen.has(earlier.spelling) }
 
     if not notation.allows(code.spelling) { fail :wrong_notation(code.spelling) }

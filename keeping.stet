@@ -112,12 +112,5 @@ proof fn code_reads_back(code: Code, rest: [Char], dialect: Dialect) {
   claim reads_as(spelled(code.spelling), rest, code.pieces, dialect)
 
   spec chars = spelled(code.spelling) + rest
-  prove not opens_quote(chars, dialect.notation)
   prove grammar.matches(code, chars, dialect.notation)
-  prove grammar.is_read_at(code, chars, dialect)
-  prove every other in dialect.codes {
-    if grammar.is_read_at(other, chars, dialect) {
-      spelled(other.spelling) == spelled(code.spelling)
-    }
-  }
 }

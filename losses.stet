@@ -32,8 +32,6 @@ pub fn find_losses(outcomes: [Outcome], target: Dialect) -> List<Loss> {
 
   var losses = List<Loss>()
   for at, outcome in outcomes {
-    invariant reports_exactly(losses, outcomes[..at])
-
     match outcome {
       :kept(_) => {}
       :replaced(wanted, written) =>
@@ -54,13 +52,10 @@ fn add_dropped_char(edit losses: List<Loss>, c: Char, continues: Bool) {
 
   spec before = losses
   if continues and edit losses.last() is some(:dropped_text(text)) {
-    spec was = text
     text.push_char(c)
-    prove text.chars.remaining() == was.chars.remaining() + [c]
     spec n = before.size - 1
     prove before == before[..n] + [before[n]]
     prove losses == before[..n] + [losses[n]]
-    prove named_by(losses[n]) == named_by(before[n]) + [Outcome.dropped(:literal(c))]
   } else {
     losses.push(:dropped_text("{c}"))
   }

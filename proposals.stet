@@ -106,10 +106,7 @@ fn harm_to_previous(next: Proposal, pieces: [Piece], dialect: Dialect) -> Int {
   before = pieces[..pieces.size - next.outcomes.size]
   if before.is_empty() { return 0 }
 
-  ways = ways_to_write(before, dialect)
-  for at, way in ways {
-    invariant every tried in ways[..at] { not fits(tried, next.spelling, dialect) }
-
+  for way in ways_to_write(before, dialect) {
     token = first_token(way.spelling + copy next.spelling, dialect)
     if token?.size == way.spelling.size and token?.pieces == written_pieces(way.outcomes) {
       return way.harm()
@@ -239,7 +236,6 @@ fn quoted(phrase: [Piece], quoting: Quoting) -> Proposal {
 
   text = text_in(phrase)
   proposal = Proposal { spelling: quote(text, quoting), outcomes: text_only(phrase) }
-  prove if can_quote_phrase(phrase, quoting) { quotes.can_quote(text, quoting) }
   prove every dialect: Dialect {
     if dialect.notation == :repeated_letter(quoting) and quotes.can_quote(text, quoting) {
       always_fits(proposal, dialect)

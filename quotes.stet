@@ -68,10 +68,8 @@ pub proof fn quoted_text_reads_back(text: [Char], rest: [Char], quoting: Quoting
       // The outer two of the run stand for one of the apostrophes.
       run_is_doubled(text)
       run_is_doubled(text[1..])
-      prove chars[1..] == doubled(text[1..]) + ['\''] + rest
       doubled_text_reads_back(text[1..], rest)
     } else {
-      prove chars[1..] == doubled(text) + ['\''] + rest
       doubled_text_reads_back(text, rest)
     }
   }
@@ -89,7 +87,6 @@ proof fn doubled_text_reads_back(text: [Char], rest: [Char]) {
     and inside.pieces == as_literals(text)
 
   if text.size > 0 {
-    prove doubled(text) == doubled(text[..1]) + doubled(text[1..])
     prove (doubled(text) + ['\''] + rest)[doubled(text[..1]).size..]
       == doubled(text[1..]) + ['\''] + rest
     doubled_text_reads_back(text[1..], rest)

@@ -110,7 +110,6 @@ fn apostrophe_token(chars: [Char], quoting: Quoting) -> Token? {
 
   var pieces = List<Piece>(), at = 1
   loop {
-    invariant 1 <= at <= chars.size
     invariant if grammar.up_to_closing(chars[at..]) is some(rest) {
       grammar.up_to_closing(chars[1..]) is some(inside)
         and inside.size == at - 1 + rest.size
@@ -145,9 +144,7 @@ fn code_token(chars: [Char], dialect: Dialect) -> Token? {
   claim is_longest_match(result, dialect.codes, chars, dialect.notation)
 
   var longest: Token? = none
-  for at, code in dialect.codes {
-    invariant is_longest_match(longest, dialect.codes[..at], chars, dialect.notation)
-
+  for code in dialect.codes {
     size = prefix_size(chars, code.spelling) else continue
     if dialect.notation is :repeated_letter(_) and splits_a_run(chars, size) { continue }
     if starts_with_any(chars[size..], code.not_before) { continue }

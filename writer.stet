@@ -20,6 +20,7 @@ pub fn write_pattern(pieces: [Piece], dialect: Dialect) -> Written {
 
   var draft = Draft.new(), backward = List<Outcome>()
   while backward.size < pieces.size {
+    // What's promised of the whole pattern already holds for the end that's been written.
     invariant backward.size <= pieces.size
       and accounts_for(backward.reversed(), pieces[pieces.size - backward.size..])
     invariant keeps_text(backward, dialect)
@@ -31,7 +32,6 @@ pub fn write_pattern(pieces: [Piece], dialect: Dialect) -> Written {
     spec later = backward.reversed()
     proof apart_field_fits(pieces, end, later, draft.chars(), dialect)
     outcomes = write_last(pieces[..pieces.size - backward.size], dialect, edit draft)
-    prove keeps_fields(outcomes, pieces, end - outcomes.size, dialect)
     backward.append(outcomes.reversed())
 
     // The new outcomes go in front of the others, just as their token did.
@@ -107,14 +107,9 @@ proof fn apart_field_fits(
       reads_as(spelled(code.spelling), rest, code.pieces, dialect)
     }
   } by {
-    if later.size > 0 {
-      prove later[0] is :kept(piece) and piece == pieces[end]
-      prove later == later[..1] + later[1..]
-      prove output_of(later) == output_of(later[..1]) + output_of(later[1..])
-      prove output_of(later[..1]) == [pieces[end]]
-    }
+    // The text after the field was kept, so it's the first piece of what's been written.
+    if later.size > 0 { prove output_of(later[..1]) == [pieces[end]] }
 
-    prove output_of(later).first() == pieces[end..].first()
     keeping.set_off_code_reads_back(code, rest, pieces[end..], dialect)
   }
 }
