@@ -82,6 +82,7 @@ These hold for every pattern and every pair of tables, including your own. "Read
 - A week-based year and a month, anywhere in the old pattern or the new one, always draw a warning. `%c` and `%x` count as a month.
 - Outside quotes, a percent code, a run of letters or a reserved spelling that no row covers is refused, and never passed on as text.
 - `parse` and `translate` fail only for that or for an unfinished quote, and the error points at the first one. `translate_strict` succeeds just when there's no warning.
+- `Dialect(…)` keeps your rows as you gave them. It refuses a table just if a code is repeated or doesn't suit the notation.
 - `translate` always finishes, and never panics.
 
 ## What's only tested

@@ -80,9 +80,17 @@ pub fn Dialect.new(
   take codes: List<Code>,
   take reserved: List<Spelling> = [],
 ) -> Dialect fails TableError {
+  claim succeeds == is_valid_table(old codes, notation)
+  claim if succeeds {
+    result.notation == notation and result.codes == old codes and result.reserved == old reserved
+  }
+
   var seen = Set<Text>()
   for at, code in codes {
     invariant every earlier in codes[..at] { seen.has(earlier.spelling) }
+    invariant every spelling in seen {
+      any earlier in codes[..at] { earlier.spelling == spelling }
+    }
 
     if not notation.allows(code.spelling) { fail :wrong_notation(code.spelling) }
     if seen.has(code.spelling) { fail :repeated(code.spelling) }
