@@ -16,6 +16,8 @@
 4. Nothing is left out or changed without a warning.
 5. A week-based year beside a calendar month always draws a warning.
 6. A code that the source's table doesn't know is refused, and never passed on as text.
+7. A target that can quote keeps all text.
+8. A field that the target has a code for is kept, if it stands apart from its neighbors.
 
 ## Other rules
 - Patterns are for formatting. Nothing is promised about how a library parses dates with them.
@@ -31,6 +33,10 @@
 - Shorthands are written out, even into the same dialect, so `%F` becomes `%Y-%m-%d`.
 - Of text that Go would misread, only the characters that begin a code are dropped, so `Mon` becomes
   `on`.
+- Where a code and a reserved spelling both match, the longer wins, and the code wins a tie. So a
+  row can be added for a spelling that's reserved.
+- Brackets can't protect `]`, and percent codes protect only `%`. So `]` in the one, and other text in
+  the other, is left out and reported where it would begin a code or a reserved spelling.
 - A pattern of only text draws a warning, since it's probably in another dialect. An empty one
   doesn't.
 - Rare codes aren't in the tables, and so are refused. Among them are Java's optional sections, day

@@ -78,15 +78,18 @@ These hold for every pattern and every pair of tables, including your own. "Read
 - Every translation, exact or not, reads back as the old pattern's pieces in order, each of them kept, dropped, or (for a field) replaced by one field. So literal text never turns into a field, and adjacent fields never merge.
 - The losses name each field and each character that was dropped or replaced, once and in order, and nothing else. A field is only replaced by another style of itself, or by one that NOTES.md lists as counting the same thing. A calendar year, a month or a day of the month or year always keeps its meaning.
 - A target that quotes with apostrophes or backslashes keeps all text. So does one with percent codes and nothing reserved, and one with brackets keeps all but perhaps `]`. Any target keeps a character that begins none of its codes, quotes or reserved spellings.
-- A field is kept if the target has a code for just that field, and it stands apart: on each side is the pattern's end or text that the target keeps, and the text after it can't run into that code. A pattern of only such fields and text translates exactly. keeping.stet has the conditions.
+- A field is kept if the target has a code for just that field, and it stands apart: on each side is the pattern's end or text that the target is sure to keep, as above, and the text after it can't run into that code. A pattern of only such fields and text translates exactly. keeping.stet has the conditions.
 - A week-based year and a month, anywhere in the old pattern or the new one, always draw a warning. `%c` and `%x` count as a month.
 - Outside quotes, a percent code, a run of letters or a reserved spelling that no row covers is refused, and never passed on as text.
 - `parse` and `translate` fail only for that or for an unfinished quote, and the error points at the first one. `translate_strict` succeeds just when there's no warning.
 - `Dialect(…)` keeps your rows as you gave them. It refuses a table just if a code is repeated or doesn't suit the notation.
 - `translate` always finishes, and never panics.
 
+The proofs stop at the tables and at grammar.stet. They can't show that those describe your formatter.
+
 ## What's only tested
 - That the included tables, and the rules in grammar.stet, agree with the real formatters. test/real_formatters.py compares about 200,000 patterns, at three moments each, with glibc, Python, GNU date, ICU, Java and Go, in English. `posix` is only compared with glibc. Brackets and backslashes are compared with small imitations of Day.js and PHP, and not with those programs. If the tools for ICU, Java or Go are missing, it checks the rest, and then reports itself as skipped. Each of their codes is also tested against a recording of what they printed, which needs no tools.
-- That fields which touch are kept where they can be, as are fractions in Go and fields beside a `-`, `.` or `,` there, and that the nearest stand-in is picked. The writer looks one piece ahead, so in a rare pile-up of colliding codes it may report a loss that a full search would avoid.
+- That a translation keeps what it can in the other cases, and picks the nearest stand-in. Those cases include fields that touch, Go's fractions, and text that could begin one of Go's codes (as `-`, `.` and `,` can) with the fields beside it. The writer looks one piece ahead, so in a rare pile-up of colliding codes it may report a loss that a full search would avoid.
+- That ordinary layouts, and any code before a space, meet the conditions for standing apart in the included tables.
 - How dropped characters are grouped into losses, the cause that a loss gives, the wording of warnings, and the other mix-ups.
-- That the time it takes is proportional to the pattern's size. A megabyte takes a few seconds.
+- That the time it takes is proportional to the pattern's size. A megabyte takes a few seconds. It can be quadratic for a hand-written table that quotes with apostrophes and also has one in `unless_before` or a reserved spelling, where 60 KB took a second.
