@@ -102,6 +102,21 @@ test "a field that would merge with the next gives way to a stand-in" {
   expect translate("%bth", glibc, go).losses is [:replaced_field(_, _, :neighbors)]
 }
 
+fn row(take spelling: Spelling, layout: Str) -> Code {
+  Code { spelling, pieces: parse(layout, gnu_date) }
+}
+
+test "a shorthand is written where it's the only code for one of its fields" {
+  target =
+    Dialect(:repeated_letter(:brackets), [row("LT", "%-I:%M %p"), row("mm", "%M"), row("A", "%p")])
+
+  expect report("LT", target, target) == ["LT"]
+  expect roughly("%-I:%M %P", glibc, target) == "LT"
+
+  ruby = Dialect(:percent_code, posix.codes + [row("%v", "%e-%^b-%Y")])
+  expect report("%v %R", ruby, ruby) == ["%v %H:%M"]
+}
+
 test "a mix-up is reported whether or not the translation is exact" {
   exact = translate("YYYY-MM-dd", java, unicode)
   expect exact.is_exact() and exact.pattern == "YYYY-MM-dd"
