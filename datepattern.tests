@@ -236,3 +236,27 @@ test "a table written by hand keeps the same promises" (
       == before.filter(piece => piece is :literal(_))
   }
 }
+
+// With so few parts, the shorthands of a random table often share fields, and hold one another.
+table Part | layout: Str {
+  hour     | "%H"
+  minute   | "%M"
+  day      | "%d"
+  bare_day | "%-d"
+  colon    | ":"
+  letter   | "T"
+}
+
+test "codes with text between them translate exactly into their own table" (
+  notation: Notation,
+  layouts: List<(Part, List<Part>)>,
+) {
+  var codes = List<Code>()
+  for i, (first, more) in layouts {
+    parts = [first] + more.first_items(4)
+    codes.push(row("%{i};", parts.map(part => "{part.layout}").join("")))
+  }
+
+  pattern = codes.map(code => "{code.spelling}").join(each(" ", "at"))
+  expect translate(pattern, Dialect(:percent_code, codes), Dialect(notation, codes)).losses == []
+}
