@@ -30,7 +30,8 @@
   identifier. A calendar year never stands in for a week-based one.
 - `%c`, `%x`, `%X` and `%r` depend on the locale, so a target without them drops them. `%c` and `%x`
   count as having a month when they're beside a week-based year.
-- Shorthands are written out, even into the same dialect, so `%F` becomes `%Y-%m-%d`.
+- Shorthands are written out, even into the same dialect, so `%F` becomes `%Y-%m-%d`. The target's
+  shorthand is only used where it holds a field that has no code of its own.
 - Of text that Go would misread, only the characters that begin a code are dropped, so `Mon` becomes
   `on`.
 - Where a code and a reserved spelling both match, the longer wins, and the code wins a tie. So a

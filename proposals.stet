@@ -2,7 +2,7 @@
 // for its place, since the writer reads each one back before it uses it.
 
 import ./dialect { Code, Dialect, Quoting }
-import ./fields { Piece }
+import ./fields { Field, Piece }
 import ./grammar { as_literals, reads_as, spelled }
 import ./keeping { can_protect, has_code, is_plain, leaves_room }
 import ./outcome { Outcome, accounts_for, accounts_for_end, output_of, written_pieces }
@@ -13,8 +13,9 @@ import ./stand_ins { Distance, can_stand_in, distance, exact }
 // One token, which accounts for as many of the last pieces as it has outcomes.
 pub data Proposal { spelling: List<Char>, outcomes: List<Outcome> }
 
-// Each proposal is judged together with what it leaves for the piece before it. In Go, "_" and an
-// unpadded day can't both be kept, and it's better to pad the day than to drop the "_".
+// A shorthand that saves fields comes first. Otherwise each proposal is judged together with what
+// it leaves for the piece before it. In Go, "_" and an unpadded day can't both be kept, and it's
+// better to pad the day than to drop the "_".
 pub fn proposals(pieces: [Piece], dialect: Dialect) -> List<Proposal> {
   require pieces.size > 0
   claim every proposal in result { is_sound(proposal, pieces, dialect) }
@@ -26,8 +27,8 @@ pub fn proposals(pieces: [Piece], dialect: Dialect) -> List<Proposal> {
   }
 
   ways = ways_to_write(pieces, dialect)
-  harms = ways.map(way => way.harm() + harm_to_previous(way, pieces, dialect))
-  harms.sorted_indexes((a, b) => a < b).map(index => ways[index])
+  ranks = ways.map(way => rank(way, pieces, dialect))
+  ranks.sorted_indexes((a, b) => a < b).map(index => ways[index])
 }
 
 spec fn is_sound(proposal: Proposal, pieces: [Piece], dialect: Dialect) -> Bool {
@@ -87,6 +88,37 @@ pub spec fn fits(way: Proposal, rest: [Char], dialect: Dialect) -> Bool {
 // Says whether quoted text can go in front of these characters.
 pub spec fn is_clear(rest: [Char], dialect: Dialect) -> Bool {
   if dialect.notation is :repeated_letter(quoting) { quotes.can_follow_quote(rest, quoting) }
+}
+
+// Lower is better.
+fn rank(way: Proposal, pieces: [Piece], dialect: Dialect) -> (Int, Int) {
+  require way.outcomes.size <= pieces.size
+
+  spec has_exact_code =
+    accounts_for_end(way.outcomes, pieces) and has_code(pieces[pieces.size - 1], dialect)
+  claim if has_exact_code
+      and way.outcomes is [:kept(_)]
+      and leaves_room(pieces[..pieces.size - 1], dialect)
+      and is_clear(way.spelling, dialect) {
+    result == (0, 0)
+  }
+
+  claim if has_exact_code and way.outcomes.last() is some(:replaced(_, _)) {
+    result.0 == 0 and result.1 > 0
+  }
+
+  (-way.fields_saved(dialect), way.harm() + harm_to_previous(way, pieces, dialect))
+}
+
+// Counts the fields that a shorthand keeps, and that have no code of their own. None is saved at
+// the price of replacing a field that has one.
+fn Proposal.fields_saved(self, dialect: Dialect) -> Size {
+  if @outcomes.last() is some(:replaced(wanted, _)) and has_own_code(wanted, dialect) { return 0 }
+  @outcomes.count(outcome => outcome is :kept(:field(kept)) and not has_own_code(kept, dialect))
+}
+
+fn has_own_code(field: Field, dialect: Dialect) -> Bool {
+  dialect.codes.any(code => code.pieces == [:field(field)])
 }
 
 const harm_of_dropping = 2
@@ -201,6 +233,7 @@ fn needs_quoting(c: Char, dialect: Dialect) -> Bool {
 
 // Returns the last pieces that go in one pair of quotes, as in 'de la'. Two pairs can't touch,
 // since 'a''b' has an apostrophe in it, so a phrase reaches across any field that will be dropped.
+// It stops short of text that a shorthand needs.
 pub fn last_phrase(pieces: [Piece], quoting: Quoting, dialect: Dialect) -> [Piece] {
   require pieces.size > 0
   claim 1 <= result.size <= pieces.size and result == pieces[pieces.size - result.size..]
@@ -217,12 +250,19 @@ pub fn last_phrase(pieces: [Piece], quoting: Quoting, dialect: Dialect) -> [Piec
   for at in reverse 0..pieces.size - 1 {
     match pieces[at] {
       :literal(']') if quoting is :brackets => break
+      :literal(_) if needs_shorthand(pieces[..at + 1], dialect) => break
       :literal(c) => if needs_quoting(c, dialect) { start = at }
       :field(_) => if not code_proposals(pieces[..at + 1], dialect).is_empty() { break }
     }
   }
 
   pieces[start..]
+}
+
+fn needs_shorthand(pieces: [Piece], dialect: Dialect) -> Bool {
+  require pieces.size > 0
+
+  code_proposals(pieces, dialect).any(way => way.fields_saved(dialect) > 0)
 }
 
 fn quoted(phrase: [Piece], quoting: Quoting) -> Proposal {
