@@ -35,6 +35,14 @@ test "each other slip is named" {
   expect in_posix("dd MMM yyyy") == [:no_fields]
 }
 
+test "a minute in a date is named, even straight beside a time" {
+  expect in_java(each("dd/mm HH:mm", "yyyy-mm HH:mm", "HH:mm:ss mm/dd/yyyy")) == [:minute_in_date]
+}
+
+test "a month in a time is named, even without a colon" {
+  expect in_posix(each("%Y%m%d_%H%m%S", "%Y%m%d%H%m", "%F %H-%m-%S", "%Hh%m")) == [:month_in_time]
+}
+
 test "ordinary patterns draw no warning" {
   expect in_java(
     each("", "yyyy-MM-dd'T'HH:mm:ss.SSSXXX", "YYYY-'W'ww-e", "h:mm a, d MMM", "yyyy-DDD")
