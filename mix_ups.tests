@@ -51,3 +51,17 @@ test "ordinary patterns draw no warning" {
     == []
   expect in_posix(each("%G-W%V-%u", "%Y week %U", "%c", "%I:%M %p (%H:%M)")) == []
 }
+
+test "a minute or a month is named just when it's in the other's place" {
+  date =
+    each("yyyy-?-dd", "dd-?-yyyy", "?-dd-yyyy", "yyyy-dd-?", "dd-?", "?-dd", "yyyy-?", "?-yyyy")
+  time = each("HH-?-ss", "HH-?", "hh-? a", "?-ss")
+  separator = each(":", ".", "-", "")
+  (in_date, in_time) = each(("MM", "mm"), ("mm", "mm"), ("MM", "MM"))
+
+  halves: List<Text> = [date.replace("?", in_date), time.replace("?", in_time)]
+  pattern = each(halves, halves.reversed()).join(" ").replace("-", separator)
+  found = in_java(pattern)
+  expect found.has(:minute_in_date) == (in_date == "mm")
+  expect found.has(:month_in_time) == (in_time == "MM")
+}
