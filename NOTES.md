@@ -38,6 +38,9 @@
   row can be added for a spelling that's reserved.
 - Brackets can't protect `]`, and percent codes protect only `%`. So `]` in the one, and other text in
   the other, is left out and reported where it would begin a code or a reserved spelling.
+- A minute belongs after an hour or before a second. A month number there draws a warning, and so does
+  a minute that's elsewhere and beside a year or a day. One that could be right, as in `HH MM/dd`,
+  only draws it if the pattern has that field twice.
 - A pattern of only text draws a warning, since it's probably in another dialect. An empty one
   doesn't.
 - Rare codes aren't in the tables, and so are refused. Among them are Java's optional sections, day

@@ -42,6 +42,8 @@ const months: List<Meaning> = [:month, :local_date, :local_date_time]
 const hours_12: List<Meaning> = [:hour_1_to_12, :hour_0_to_11]
 const hours_24: List<Meaning> = [:hour_0_to_23, :hour_1_to_24]
 const hours = hours_12 + hours_24
+const time_parts = hours + [Meaning.second]
+const date_parts = week_years + [Meaning.year, Meaning.day]
 
 fn applies(mix_up: MixUp, pieces: [Piece]) -> Bool {
   match mix_up {
@@ -53,8 +55,8 @@ fn applies(mix_up: MixUp, pieces: [Piece]) -> Bool {
       has(pieces, [:year]) and has(pieces, [:iso_week, :local_week]) and not has(pieces, week_years)
     :day_of_year_with_month =>
       has(pieces, [:day_of_year]) and has(pieces, [:month]) and not has(pieces, [:day])
-    :minute_in_date => has_minute_in_date(pieces)
-    :month_in_time => has_month_in_time(pieces)
+    :minute_in_date => has_minute_in_date(fields_in(pieces))
+    :month_in_time => has_month_in_time(fields_in(pieces)) or has_month_by_colon(pieces)
     :fraction_without_second =>
       has(pieces, [:fraction]) and has(pieces, [:minute]) and not has(pieces, [:second])
     :hour_12_without_am_pm => has(pieces, hours_12) and not has(pieces, [:am_pm])
@@ -68,14 +70,18 @@ fn has(pieces: [Piece], meanings: [Meaning]) -> Bool {
   pieces.any(piece => piece is :field(found) and meanings.has(found.meaning))
 }
 
-// As in "yyyy-mm-dd": a minute that's next to a part of a date, and to no part of a time.
-fn has_minute_in_date(pieces: [Piece]) -> Bool {
-  meanings = pieces.filter_map(piece => if piece is :field(found) { found.meaning } else { none })
-  for at, meaning in meanings {
-    if meaning is not :minute { continue }
-    nearby = meanings[max(at - 1, 0)..].first_items(if at == 0 { 2 } else { 3 })
-    if nearby.any(each => each is :year | :day or week_years.has(each))
-        and not nearby.any(each => each is :second or hours.has(each)) {
+fn fields_in(pieces: [Piece]) -> List<Field> {
+  pieces.filter_map(piece => if piece is :field(found) { found } else { none })
+}
+
+// As in "yyyy-mm-dd". One that's beside a time too, as in "dd/mm HH:mm", counts if there's another.
+fn has_minute_in_date(fields: [Field]) -> Bool {
+  is_repeated = fields.count(field => field.meaning is :minute) > 1
+  for at, field in fields {
+    if field.meaning is :minute
+        and is_beside(fields, at, date_parts)
+        and not is_minutes_place(fields, at)
+        and (is_repeated or not is_beside(fields, at, time_parts)) {
       return true
     }
   }
@@ -83,8 +89,35 @@ fn has_minute_in_date(pieces: [Piece]) -> Bool {
   false
 }
 
-// As in "HH:MM" and "MM:ss".
-fn has_month_in_time(pieces: [Piece]) -> Bool {
+// As in "HHMMss". One that's beside a date too, as in "HHMM dd/MM", counts if there's another.
+fn has_month_in_time(fields: [Field]) -> Bool {
+  is_repeated = fields.count(field => field.meaning is :month) > 1
+  for at, field in fields {
+    if is_month_number(field)
+        and is_minutes_place(fields, at)
+        and (is_repeated or not is_beside(fields, at, date_parts)) {
+      return true
+    }
+  }
+
+  false
+}
+
+// A minute belongs after an hour, or before a second.
+fn is_minutes_place(fields: [Field], at: Size) -> Bool {
+  is_one_of(fields, at - 1, hours) or is_one_of(fields, at + 1, [:second])
+}
+
+fn is_beside(fields: [Field], at: Size, meanings: [Meaning]) -> Bool {
+  is_one_of(fields, at - 1, meanings) or is_one_of(fields, at + 1, meanings)
+}
+
+fn is_one_of(fields: [Field], at: Int, meanings: [Meaning]) -> Bool {
+  fields.get(at) is some(field) and meanings.has(field.meaning)
+}
+
+// As in "HH:MM" and "MM:ss", where the colon shows that it's a time, whatever is around it.
+fn has_month_by_colon(pieces: [Piece]) -> Bool {
   for at in 0..pieces.size {
     [:field(left), :literal(':'), :field(right), ..] = pieces[at..] else continue
     if hours.has(left.meaning) and is_month_number(right) { return true }

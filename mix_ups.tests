@@ -49,6 +49,8 @@ test "ordinary patterns draw no warning" {
   ) == []
   expect in_java(each("HH:mm dd.MM.yyyy", "dd mm:ss", "'YYYY'-MM", "mm", "dd/MMM/yyyy:HH:mm:ss"))
     == []
+  expect in_java(each("HH'h' MM/dd", "s m H d M", "d MMM yyyy, m 'past' h a", "yyyy:MM:dd HH:mm"))
+    == []
   expect in_posix(each("%G-W%V-%u", "%Y week %U", "%c", "%I:%M %p (%H:%M)")) == []
 }
 
