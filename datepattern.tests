@@ -66,6 +66,13 @@ test "dropped text is reported a run at a time" {
   expect report("Q1", posix, go) == ["Q", `left out the text "1", which the target would misread`]
 }
 
+test "a NUL, which would end a strftime pattern, is neither written nor read" {
+  dialect = each(posix, glibc, python, gnu_date)
+  translation = translate("dd\u{0}MM", java, dialect)
+  expect translation.pattern == "%d%m" and translation.losses == [:dropped_text("\u{0}")]
+  expect parse("%d\u{0}%m", dialect) fails PatternError { at: 2, .. }
+}
+
 fn roughly(pattern: Str, from: Dialect, to: Dialect) -> Text? {
   translation = translate(pattern, from, to)
   if translation.is_exact() { none } else { translation.pattern }
