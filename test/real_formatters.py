@@ -10,8 +10,9 @@ HERE = "test/formatters"
 RECORDED = ["unicode", "java", "go"]
 
 
-def run(*command, **options):
-    return subprocess.run(command, check=True, stdout=subprocess.PIPE, encoding="utf-8", **options).stdout
+def run(*command, input="", **options):
+    # Text mode would turn a carriage return into a newline.
+    return subprocess.run(command, check=True, input=input.encode(), stdout=subprocess.PIPE, **options).stdout.decode()
 
 
 def c_library(patterns, zone, seconds, nanoseconds):

@@ -68,6 +68,21 @@ fn valid_patterns(dialect: Dialect, edit rng: random.Rng, tries: Int) -> List<Te
   patterns
 }
 
+// Puts each ASCII character between two codes, if the dialect accepts it there. U+001E is left out,
+// since it separates the patterns on their way to a formatter.
+fn each_character(dialect: Dialect) -> List<Text> {
+  code = dialect.codes[0].spelling
+  var patterns = List<Text>()
+  for n in 0..128 {
+    if n == 0x1e { continue }
+    pattern = "{code}{Char(u8(n))}{code}"
+    _ = parse(pattern, dialect) catch _ { continue }
+    patterns.push(pattern)
+  }
+
+  patterns
+}
+
 fn samples_for(dialect_name: Str) -> List<Sample> {
   samples.map(usual => if dialect_name == "unicode" { usual.as_icu_names_it() } else { usual })
 }
@@ -81,7 +96,7 @@ fn main() {
     var cases =
       valid_patterns(target, edit rng, 10_000).map(pattern => (pattern, parse(pattern, target)))
     for (_, source) in tables {
-      for pattern in valid_patterns(source, edit rng, 2_000) {
+      for pattern in valid_patterns(source, edit rng, 2_000) + each_character(source) {
         translation = translate(pattern, source, target)
         pieces = if translation.is_exact() {
           parse(pattern, source)

@@ -14,11 +14,13 @@ int main(int argc, char **argv) {
 
   UDateFormat *format = udat_open(UDAT_SHORT, UDAT_SHORT, "en_US", zone, -1, NULL, 0, &status);
   for (ssize_t size; (size = getdelim(&line, &room, 0x1e, stdin)) > 0;) {
-    u_strFromUTF8(pattern, 1024, NULL, line, size - 1, &status);
-    udat_applyPattern(format, false, pattern, -1);
-    udat_format(format, milliseconds, result, 1024, NULL, &status);
-    u_strToUTF8(out, sizeof out, NULL, result, -1, &status);
+    int32_t length;
+    u_strFromUTF8(pattern, 1024, &length, line, size - 1, &status);
+    udat_applyPattern(format, false, pattern, length);
+    length = udat_format(format, milliseconds, result, 1024, NULL, &status);
+    u_strToUTF8(out, sizeof out, &length, result, length, &status);
     if (U_FAILURE(status)) return 1;
-    printf("%s\x1e", out);
+    fwrite(out, 1, length, stdout);
+    putchar(0x1e);
   }
 }
