@@ -45,6 +45,8 @@
   doesn't.
 - Rare codes aren't in the tables, and so are refused. Among them are Java's optional sections, day
   periods (`B`), most `%E` and `%O` forms, and widths such as `%10Y`.
+- A NUL would end a strftime pattern, so the included percent-code tables refuse one in a source, and
+  leave it out of a translation, with a warning.
 - Python's table has no `%s` or `%^Z`, since they use the machine's zone and not the datetime's.
 - Java's `ppd` and the like are neither read nor written straight before a letter that can be a
   number, since Java 17 throws an exception there.

@@ -62,14 +62,14 @@ fn main() {
   Console.print(translate_strict("%-d de %B", glibc, day_js))  // D [de] MMMM
 
   // A table can also add to another.
-  ruby = Dialect(:percent_code, glibc.codes + [Code("%L", :fraction, :places(3))])
+  ruby = Dialect(:percent_code, glibc.codes + [Code("%L", :fraction, :places(3))], glibc.reserved)
   Console.print(translate_strict("%S.%L", ruby, ruby))  // %S.%L
 }
 ```
 - The notation is `:percent_code`, `:example_date`, or `:repeated_letter` with `:apostrophes`, `:java_apostrophes`, `:brackets` or `:backslash`.
 - The longest code that matches is read, and the first code for a field is the one that's written, if it fits.
 - `Code { spelling, pieces }` stands for several pieces, as `%F` does. `code.unless_before("abc")` isn't a code where one of those characters follows it.
-- A third argument to `Dialect` lists spellings that mean something to the formatter and have no row, so that they're never left as bare text. One is refused wherever it's longer than the code that matches there. **An example-date table has to list all of its formatter's codes,** as rows or there, since anything else is taken for text. When you add to `java` or `go`, pass on its `reserved` there.
+- A third argument to `Dialect` lists spellings that mean something to the formatter and have no row, so that they're never left as bare text. One is refused wherever it's longer than the code that matches there. **An example-date table has to list all of its formatter's codes,** as rows or there, since anything else is taken for text. When you add to an included table, pass on its `reserved` there.
 
 ## What's proved
 These hold for every pattern and every pair of tables, including your own. "Reads back" means by the rules in grammar.stet, which shares no code with the reader.
@@ -77,7 +77,7 @@ These hold for every pattern and every pair of tables, including your own. "Read
 - A translation marked exact reads back as the same fields and literals.
 - Every translation, exact or not, reads back as the old pattern's pieces in order, each of them kept, dropped, or (for a field) replaced by one field. So literal text never turns into a field, and adjacent fields never merge.
 - The losses name each field and each character that was dropped or replaced, once and in order, and nothing else. A field is only replaced by another style of itself, or by one that NOTES.md lists as counting the same thing. A calendar year, a month or a day of the month or year always keeps its meaning.
-- A target that quotes with apostrophes or backslashes keeps all text. So does one with percent codes and nothing reserved, and one with brackets keeps all but perhaps `]`. Any target keeps a character that begins none of its codes, quotes or reserved spellings.
+- A target that quotes with apostrophes or backslashes keeps all text. One with percent codes keeps all that begins no reserved spelling, and one with brackets keeps all but perhaps `]`. Any target keeps a character that begins none of its codes, quotes or reserved spellings.
 - A field is kept if the target has a code for just that field, and it stands apart: on each side is the pattern's end or text that the target is sure to keep, as above, and the text after it can't run into that code. A pattern of only such fields and text translates exactly. keeping.stet has the conditions.
 - A week-based year and a month, anywhere in the old pattern or the new one, always draw a warning. `%c` and `%x` count as a month.
 - Outside quotes, a percent code, a run of letters or a reserved spelling that no row covers is refused, and never passed on as text.

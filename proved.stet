@@ -57,11 +57,12 @@ pub proof fn text_is_kept(pattern: Str, from: Dialect, to: Dialect) {
   }
 }
 
-// Apostrophes and backslashes protect any character, and so do percent codes if nothing's reserved.
+// Apostrophes and backslashes protect any character, and percent codes any that isn't reserved.
 pub proof fn quoting_protects_everything(c: Char, to: Dialect) {
   require to.notation is :repeated_letter(:apostrophes | :java_apostrophes | :backslash)
     or (to.notation is :repeated_letter(:brackets) and c != ']')
-    or (to.notation is :percent_code and to.reserved.is_empty())
+    or (to.notation is :percent_code
+      and every spelling in to.reserved { grammar.spelled(spelling).first() != c })
   claim can_protect(c, to)
 }
 

@@ -8,8 +8,9 @@ pub const glibc = percent_dialect(glibc_codes())
 pub const python = percent_dialect(python_codes())
 pub const gnu_date = percent_dialect(glibc_codes() + gnu_date_codes())
 
+// A pattern reaches strftime as a C string, so a NUL would cut off all that follows it.
 fn percent_dialect(take codes: List<Code>) -> Dialect {
-  Dialect(:percent_code, codes) catch e { panic("{e}") }
+  Dialect(:percent_code, codes, ["\u{0}"]) catch e { panic("{e}") }
 }
 
 fn posix_codes() -> List<Code> {
