@@ -8,6 +8,14 @@
   translation doesn't fail.
 - **Is Java's `YYYY` the same as `%G`?** Only in a locale that uses ISO weeks, and a pattern doesn't
   name its locale. So one stands in for the other, with a warning.
+- **Should an offset's seconds count against "exact"?** They don't, so `XXXXX` becomes `XXX`, even from
+  Java to Java, and New York's `-04:56:02` of 1874 prints as `-04:56`. Counting them would make common
+  layouts such as `ZZZZZ` lossy in Go and strftime.
+- **Should ICU's own limits count against "exact"?** They don't. `%f` becomes `SSSSSS`, though ICU
+  only keeps milliseconds. `uuuu` becomes `yyyy`, though in a Thai locale they print 2027 and 2570.
+  Counting them would make `translate_strict` refuse those.
+- **Should a mix-up that a stand-in brings in get its own warning?** It doesn't. `%Y-%U` becomes
+  `yyyy-ww`, which prints 2024-01 for 29 December 2024, and only the change of week is reported.
 
 ## Rules that must always hold
 1. A translation marked exact reads back as the same fields and literals.
