@@ -23,6 +23,8 @@ pub fn write_pattern(pieces: [Piece], dialect: Dialect) -> Written {
     // What's promised of the whole pattern already holds for the end that's been written.
     invariant backward.size <= pieces.size
       and accounts_for(backward.reversed(), pieces[pieces.size - backward.size..])
+
+    // That end has kept all the text and fields that it had to.
     invariant keeps_text(backward, dialect)
     invariant keeps_fields(backward.reversed(), pieces, pieces.size - backward.size, dialect)
     invariant reading(draft.chars(), dialect) is some(so_far)
