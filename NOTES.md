@@ -1,19 +1,6 @@
 # Notes
 
 ## Open questions
-- **Are `%Y` and `yyyy` the same field?** SPEC.md's example says so, yet they can differ before the
-  year 1000 and after 9999. So "exact" is meant for the years 1000 to 9999.
-- **What should happen to a literal that the target can't protect,** such as the `1` of `Q1` in an
-  example date? SPEC.md asks for a pattern with warnings, so it's left out and reported, and the
-  translation doesn't fail.
-- **Is Java's `YYYY` the same as `%G`?** Only in a locale that uses ISO weeks, and a pattern doesn't
-  name its locale. So one stands in for the other, with a warning.
-- **Should an offset's seconds count against "exact"?** They don't, so `XXXXX` becomes `XXX`, even from
-  Java to Java, and New York's `-04:56:02` of 1874 prints as `-04:56`. Counting them would make common
-  layouts such as `ZZZZZ` lossy in Go and strftime.
-- **Should ICU's own limits count against "exact"?** They don't. `%f` becomes `SSSSSS`, though ICU
-  only keeps milliseconds. `uuuu` becomes `yyyy`, though in a Thai locale they print 2027 and 2570.
-  Counting them would make `translate_strict` refuse those.
 - **Should a mix-up that a stand-in brings in get its own warning?** It doesn't. `%Y-%U` becomes
   `yyyy-ww`, which prints 2024-01 for 29 December 2024, and only the change of week is reported.
 
@@ -31,7 +18,13 @@
 - Patterns are for formatting. Nothing is promised about how a library parses dates with them.
 - A name is the same field in every dialect, though libraries' own words can differ, as their
   abbreviations of zones do.
-- Offsets are taken to be whole minutes, so Unicode's `Z` is the same field as `%z`.
+- `%Y` and `yyyy` are the same field, though they can differ before the year 1000 and after 9999.
+- Offsets are taken to be whole minutes, so Unicode's `Z` is the same field as `%z`. An offset's
+  seconds don't count against "exact", so `XXXXX` becomes `XXX`, even from Java to Java.
+- ICU's own limits don't count against "exact". `%f` becomes `SSSSSS`, though ICU only keeps
+  milliseconds, and `uuuu` becomes `yyyy`, though they differ in a Thai locale.
+- Java's `YYYY` is only the same as `%G` in a locale that uses ISO weeks, and a pattern doesn't name
+  its locale. So one stands in for the other, with a warning.
 - `y` is an unpadded year, so writing it as `%Y` or `2006` is reported as a change of padding.
 - A stand-in has the same meaning in another style, or else counts the same thing another way: week
   numbers, week-based years, weekday numbers, hours on the same clock, and zones by name or
@@ -40,6 +33,8 @@
   count as having a month when they're beside a week-based year.
 - Shorthands are written out, even into the same dialect, so `%F` becomes `%Y-%m-%d`. The target's
   shorthand is only used where it holds a field that has no code of its own.
+- A literal that the target can't protect, such as the `1` of `Q1` in an example date, is left out and
+  reported. `translate` doesn't fail for it.
 - Of text that Go would misread, only the characters that begin a code are dropped, so `Mon` becomes
   `on`.
 - Where a code and a reserved spelling both match, the longer wins, and the code wins a tie. So a
