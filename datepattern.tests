@@ -144,6 +144,16 @@ test "warnings are the losses and then the mix-ups" {
   ]
 }
 
+const wrong_year = "a calendar year is used with a week number that belongs to a week-based year, "
+  + "so dates near New Year will show the wrong year"
+
+test "the warning of a calendar year with a week number says what goes wrong" {
+  translation = translate("yyyy-ww", java, unicode)
+  expect translation.is_exact() and translation.pattern == "yyyy-ww"
+  expect translation.mix_ups == [:calendar_year_with_week]
+  expect translation.warnings() == [wrong_year]
+}
+
 test "a strict translation fails on any warning" {
   expect translate_strict("%d %b %Y", posix, java) == "dd MMM yyyy"
   expect translate_strict("%e", posix, unicode) fails HasWarnings { .. }

@@ -5,7 +5,7 @@ import ./fields { Field, Meaning, Piece }
 pub table MixUp           | explanation: Str {
   week_year_with_month    | "a week-based year is used with a calendar month, so dates near New Year will show the wrong year"
   week_year_with_day      | "a week-based year is used with a calendar day or quarter, so dates near New Year will show the wrong year"
-  calendar_year_with_week | "a calendar year is used with a week number that belongs to a week-based year"
+  calendar_year_with_week | "a calendar year is used with a week number that belongs to a week-based year, so dates near New Year will show the wrong year"
   day_of_year_with_month  | "the day of the year is used with a month, where the day of the month was probably meant"
   minute_in_date          | "a minute stands in a date, where the month was probably meant"
   month_in_time           | "a month stands in a time, where the minute was probably meant"
