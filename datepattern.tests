@@ -154,6 +154,41 @@ test "the warning of a calendar year with a week number says what goes wrong" {
   expect translation.warnings() == [wrong_year]
 }
 
+const no_am_pm = "a 12-hour clock has no AM/PM marker, so morning and evening look the same"
+
+const replaced_week = "replaced the week number counted from the first Sunday (zero-padded to 2) "
+  + "with the locale's week number (zero-padded to 2), since the target has no code for it"
+
+test "a mix-up that a stand-in brings in is reported" {
+  weekly = translate("%Y-%U", python, java)
+  expect weekly.pattern == "yyyy-ww" and not weekly.is_exact() and weekly.mix_ups == []
+  expect weekly.warnings() == [replaced_week, "in the new pattern, {wrong_year}"]
+
+  from_monday = translate("%Y-W%W", python, unicode)
+  expect from_monday.pattern == "yyyy-'W'ww"
+  expect from_monday.warnings()[1..] == ["in the new pattern, {wrong_year}"]
+}
+
+test "a mix-up that a dropped field brings in is reported" {
+  clock = Dialect(:repeated_letter(:brackets), [
+    Code("hh", :hour_1_to_12, :zero_padded(2)),
+    Code("mm", :minute, :zero_padded(2)),
+  ])
+
+  translation = translate("%I:%M %p", posix, clock)
+  expect translation.pattern == "hh:mm "
+  expect translation.warnings() == [
+    "left out the AM/PM marker (short name), since the target has no code for it",
+    "in the new pattern, {no_am_pm}",
+  ]
+}
+
+test "the new pattern's mix-ups come after the old pattern's" {
+  translation = translate("%Y-%U %I:%M", python, java)
+  expect translation.pattern == "yyyy-ww hh:mm"
+  expect translation.warnings() == [replaced_week, no_am_pm, "in the new pattern, {wrong_year}"]
+}
+
 test "a strict translation fails on any warning" {
   expect translate_strict("%d %b %Y", posix, java) == "dd MMM yyyy"
   expect translate_strict("%e", posix, unicode) fails HasWarnings { .. }
