@@ -43,6 +43,8 @@ pub type Translation {
   pub readonly losses: List<Loss>,
   // What looks like a mistake in the old pattern. It's translated as it stands, and not corrected.
   pub readonly mix_ups: List<MixUp>,
+  // What looks like a mistake in the new pattern alone, so a stand-in or a dropped piece caused it.
+  pub readonly new_mix_ups: List<MixUp>,
 }
 
 // Says whether the new pattern reads back as the same fields and literals as the old one.
@@ -76,6 +78,7 @@ pub fn translate(pattern: Str, from: Dialect, to: Dialect) -> Translation fails 
     pattern: written.pattern,
     losses: losses.find_losses(written.outcomes, to),
     mix_ups: mix_ups.find_mix_ups(pieces),
+    new_mix_ups: [],
   }
 }
 

@@ -228,6 +228,35 @@ test "the text that's reported as dropped is just what's missing" (picks: List<u
   expect (translation.pattern.char_list() + dropped).sorted() == text.char_list().sorted()
 }
 
+// These are the parts that mix-ups are made of, so a few of them often make one, or nearly do.
+const mixable: List<Text> =
+  "%Y %G %m %d %j %q %U %V %x %H %I %p %M %S %3N :".words().map(w => "{w}")
+
+test "a translation warns once of each mix-up that its pattern would draw if it were passed in" (
+  picks: List<(u8, Bool)>,
+) {
+  // The target is an included table, less the meanings of some of the pattern's fields.
+  var pattern = "", lacking = List<Meaning>()
+  for (n, is_lacking) in picks.first_items(6) {
+    part = mixable[Int(n) % mixable.size]
+    pattern.add(part)
+    if is_lacking and parse(part, gnu_date) is [:field(found)] { lacking.push(found.meaning) }
+  }
+
+  whole = each(gnu_date, java, go)
+  codes = whole.codes.filter(code => not code.pieces.any(piece => {
+    piece is :field(found) and lacking.has(found.meaning)
+  }))
+
+  to = Dialect(whole.notation, codes, whole.reserved)
+  translation = translate(pattern, gnu_date, to)
+  mine = translate(pattern, gnu_date, gnu_date).mix_ups
+  drawn = translate(translation.pattern, to, to).mix_ups
+  brought_in = drawn.filter(mix_up => mix_up is not :no_fields and not mine.has(mix_up))
+  expect translation.warnings()[translation.losses.size..]
+    == mine.map(mix_up => "{mix_up}") + brought_in.map(mix_up => "in the new pattern, {mix_up}")
+}
+
 // With so few letters, the codes of a random table often overlap.
 table Letter | spelling: Str {
   a          | "a"

@@ -1,6 +1,6 @@
 // Rules that follow from the claims on `translate` and `parse`, in a caller's terms.
 
-import ./datepattern { Dialect, Piece, parse, translate }
+import ./datepattern { Dialect, MixUp, Piece, parse, translate }
 import ./grammar { reading }
 import ./keeping { can_protect }
 import ./mix_ups
@@ -13,6 +13,25 @@ pub proof fn new_pattern_is_warned_of(pattern: Str, from: Dialect, to: Dialect) 
       and reading(translation.pattern.char_list(), to) is some(after)
       and mix_ups.mixes_week_year_and_month(after) {
     translation.mix_ups.has(:week_year_with_month)
+  }
+}
+
+// Passing the new pattern back in draws no mix-up that its translation didn't report, apart from
+// its being only text. Nor is one blamed on the translation unless it would be drawn.
+pub proof fn new_pattern_holds_no_surprise(
+  pattern: Str,
+  from: Dialect,
+  to: Dialect,
+  next: Dialect,
+) {
+  claim if translate(pattern, from, to) returns first
+      and translate(first.pattern, to, next) returns second {
+    every mix_up: MixUp {
+      first.new_mix_ups.has(mix_up)
+        == (second.mix_ups.has(mix_up)
+          and mix_up is not :no_fields
+          and not first.mix_ups.has(mix_up))
+    }
   }
 }
 
