@@ -1,8 +1,7 @@
 # Notes
 
 ## Open questions
-- **Should a mix-up that a stand-in brings in get its own warning?** It doesn't. `%Y-%U` becomes
-  `yyyy-ww`, which prints 2024-01 for 29 December 2024, and only the change of week is reported.
+None.
 
 ## Rules that must always hold
 1. A translation marked exact reads back as the same fields and literals.
@@ -13,6 +12,10 @@
 6. A code that the source's table doesn't know is refused, and never passed on as text.
 7. A target that can quote keeps all text.
 8. A field that the target has a code for is kept, if it stands apart from its neighbors.
+9. If the package would warn me of a mix-up in the pattern that it wrote, other than its being only
+   text, then the translation has already warned me of it.
+10. I can tell a mistake of mine from one that the translation brought in, and no mix-up is reported
+    twice.
 
 ## Other rules
 - Patterns are for formatting. Nothing is promised about how a library parses dates with them.
@@ -45,7 +48,7 @@
   a minute that's elsewhere and beside a year or a day. One that could be right, as in `HH MM/dd`,
   only draws it if the pattern has that field twice.
 - A pattern of only text draws a warning, since it's probably in another dialect. An empty one
-  doesn't.
+  doesn't, and it's never reported of the new pattern.
 - Rare codes aren't in the tables, and so are refused. Among them are Java's optional sections, day
   periods (`B`), most `%E` and `%O` forms, and widths such as `%10Y`.
 - A NUL would end a strftime pattern, so the included percent-code tables refuse one in a source, and

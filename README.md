@@ -30,9 +30,10 @@ demo/main.stet is a longer example, which takes your own strftime patterns as ar
 | `translate_strict(pattern, from, to)` | Returns just the new pattern, and also fails with `HasWarnings`. |
 | `parse(pattern, from)` | Lists the pattern's literal characters and its fields, each with a meaning and a style, such as its padding. |
 
-A `Translation` has the new `pattern`, and two lists that `warnings()` puts into words:
+A `Translation` has the new `pattern`, and three lists that `warnings()` puts into words, in this order:
 - `losses` are the fields and text that were left out, and the fields that were replaced by the nearest that the target has. It `is_exact()` if there are none.
 - `mix_ups` are likely mistakes in the pattern that you gave, such as `YYYY-MM-dd`, `yyyy-mm-dd`, `HH:MM` or `hh:mm` with no AM/PM. They're translated as they stand, so an exact translation can have some.
+- `new_mix_ups` are those that the new pattern has and yours doesn't, since a stand-in or a dropped piece brought them in. `%Y-%U` is sound, but in Java it becomes `yyyy-ww`, which shows the wrong year near New Year. Each one's warning begins "in the new pattern, ". An exact translation has none.
 
 An exact translation has the same fields, but two formatters can still print them differently. It assumes that:
 - both use the same language and the Gregorian calendar, which ICU doesn't in Thailand or before 1582
@@ -86,6 +87,7 @@ These hold for every pattern and every pair of tables, including your own. "Read
 - A target that quotes with apostrophes or backslashes keeps all text. One with percent codes keeps all that begins no reserved spelling, and one with brackets keeps all but perhaps `]`. Any target keeps a character that begins none of its codes, quotes or reserved spellings.
 - A field is kept if the target has a code for just that field, and it stands apart: on each side is the pattern's end or text that the target is sure to keep, as above, and the text after it can't run into that code. A pattern of only such fields and text translates exactly. keeping.stet has the conditions.
 - A week-based year and a month, anywhere in the old pattern or the new one, always draw a warning. `%c` and `%x` count as a month.
+- `new_mix_ups` has just the mix-ups that the new pattern would draw if you passed it in, less those in `mix_ups` and "the pattern is only text".
 - Outside quotes, a percent code, a run of letters or a reserved spelling that no row covers is refused, and never passed on as text.
 - `parse` and `translate` fail only for that or for an unfinished quote, and the error points at the first one. `translate_strict` succeeds just when there's no warning.
 - `Dialect(…)` keeps your rows as you gave them. It refuses a table just if a code is repeated or doesn't suit the notation.

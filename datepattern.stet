@@ -10,7 +10,7 @@ import ./grammar { reading }
 import ./keeping
 import ./losses
 import ./mix_ups
-import ./outcome { Outcome, accounts_for, output_of }
+import ./outcome { Outcome, accounts_for, output_of, written_pieces }
 import ./reader
 import ./writer
 
@@ -50,13 +50,18 @@ pub type Translation {
 // Says whether the new pattern reads back as the same fields and literals as the old one.
 pub fn Translation.is_exact(self) -> Bool { @losses.is_empty() }
 
-// Every loss and then every mix-up, in words.
+// Every loss, then the old pattern's mix-ups and then the new one's, in words.
 pub fn Translation.warnings(self) -> List<Text> {
-  claim result.size == @losses.size + @mix_ups.size
+  claim result.size == @losses.size + @mix_ups.size + @new_mix_ups.size
   claim every i, loss in @losses { result[i] == loss.text() }
   claim every i, mix_up in @mix_ups { result[@losses.size + i] == mix_up.explanation }
+  claim every i, mix_up in @new_mix_ups {
+    result[@losses.size + @mix_ups.size + i] == "in the new pattern, {mix_up.explanation}"
+  }
 
-  @losses.map(loss => loss.text()) + @mix_ups.map(mix_up => mix_up.text())
+  @losses.map(loss => loss.text())
+    + @mix_ups.map(mix_up => mix_up.text())
+    + @new_mix_ups.map(mix_up => "in the new pattern, {mix_up.explanation}")
 }
 
 // Rewrites a pattern in another dialect. It only fails if the pattern isn't valid in its own.
@@ -73,12 +78,13 @@ pub fn translate(pattern: Str, from: Dialect, to: Dialect) -> Translation fails 
 
   pieces = parse(pattern, from)
   written = writer.write_pattern(pieces, to)
+  old_mix_ups = mix_ups.find_mix_ups(pieces)
 
   Translation {
     pattern: written.pattern,
     losses: losses.find_losses(written.outcomes, to),
-    mix_ups: mix_ups.find_mix_ups(pieces),
-    new_mix_ups: [],
+    mix_ups: old_mix_ups,
+    new_mix_ups: mix_ups.find_new_mix_ups(written_pieces(written.outcomes), old_mix_ups),
   }
 }
 
@@ -117,7 +123,8 @@ pub HasWarnings is Shown {
 pub fn translate_strict(pattern: Str, from: Dialect, to: Dialect) -> Text
     fails PatternError | HasWarnings {
   claim if translate(pattern, from, to) returns translation {
-    succeeds == (translation.losses.size + translation.mix_ups.size == 0)
+    succeeds
+      == (translation.losses.size + translation.mix_ups.size + translation.new_mix_ups.size == 0)
   }
 
   claim if succeeds {

@@ -162,6 +162,7 @@ const replaced_week = "replaced the week number counted from the first Sunday (z
 test "a mix-up that a stand-in brings in is reported" {
   weekly = translate("%Y-%U", python, java)
   expect weekly.pattern == "yyyy-ww" and not weekly.is_exact() and weekly.mix_ups == []
+  expect weekly.new_mix_ups == [:calendar_year_with_week]
   expect weekly.warnings() == [replaced_week, "in the new pattern, {wrong_year}"]
 
   from_monday = translate("%Y-W%W", python, unicode)
@@ -187,6 +188,29 @@ test "the new pattern's mix-ups come after the old pattern's" {
   translation = translate("%Y-%U %I:%M", python, java)
   expect translation.pattern == "yyyy-ww hh:mm"
   expect translation.warnings() == [replaced_week, no_am_pm, "in the new pattern, {wrong_year}"]
+}
+
+test "a mix-up that both patterns have is reported once, as the old pattern's" {
+  mixed = translate("%Y-W%V", posix, java)
+  expect mixed.pattern == "yyyy-'W'ww" and mixed.losses.size == 1
+  expect mixed.mix_ups == [:calendar_year_with_week] and mixed.new_mix_ups == []
+  expect mixed.warnings()[1..] == [wrong_year]
+
+  sound = translate("%G-W%V", posix, java)
+  expect sound.pattern == "YYYY-'W'ww" and sound.losses.size == 2
+  expect sound.mix_ups == [] and sound.new_mix_ups == []
+}
+
+test "a new pattern that's only text draws no mix-up" {
+  translation = translate("Week %U", posix, go)
+  expect translation.pattern == "Week " and translation.losses.size == 1
+  expect translation.mix_ups == [] and translation.new_mix_ups == []
+}
+
+test "several mix-ups that are brought in come in the usual order" {
+  no_seconds = Dialect(java.notation, java.codes.filter(code => code.spelling is not "s" | "ss"))
+  expect translate("%M:%S.%f %Y-%U", python, no_seconds).new_mix_ups
+    == [:calendar_year_with_week, :fraction_without_second]
 }
 
 test "a strict translation fails on any warning" {

@@ -25,6 +25,12 @@ pub fn find_mix_ups(pieces: [Piece]) -> List<MixUp> {
   MixUp.all.filter(mix_up => applies(mix_up, pieces))
 }
 
+// Finds those that a translation brought in. If it left only text, the losses already say why, and
+// it isn't because the pattern is in another dialect.
+pub fn find_new_mix_ups(written: [Piece], old_mix_ups: [MixUp]) -> List<MixUp> {
+  find_mix_ups(written).filter(mix_up => mix_up is not :no_fields and not old_mix_ups.has(mix_up))
+}
+
 // The locale's own date layouts, `%x` and `%c`, show a month too.
 pub spec fn mixes_week_year_and_month(pieces: [Piece]) -> Bool {
   (any piece in pieces {
