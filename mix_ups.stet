@@ -21,6 +21,7 @@ pub MixUp is Shown {
 
 pub fn find_mix_ups(pieces: [Piece]) -> List<MixUp> {
   claim result.has(:week_year_with_month) == mixes_week_year_and_month(pieces)
+  claim has_no_repeats(result)
 
   MixUp.all.filter(mix_up => applies(mix_up, pieces))
 }
@@ -28,7 +29,15 @@ pub fn find_mix_ups(pieces: [Piece]) -> List<MixUp> {
 // Finds those that a translation brought in. If it left only text, the losses already say why, and
 // it isn't because the pattern is in another dialect.
 pub fn find_new_mix_ups(written: [Piece], old_mix_ups: [MixUp]) -> List<MixUp> {
+  claim has_no_repeats(result)
+
   find_mix_ups(written).filter(mix_up => mix_up is not :no_fields and not old_mix_ups.has(mix_up))
+}
+
+pub spec fn has_no_repeats(mix_ups: [MixUp]) -> Bool {
+  every j in 0..mix_ups.size {
+    every i in 0..j { mix_ups[i] != mix_ups[j] }
+  }
 }
 
 // The locale's own date layouts, `%x` and `%c`, show a month too.

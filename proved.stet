@@ -35,6 +35,18 @@ pub proof fn new_pattern_holds_no_surprise(
   }
 }
 
+// The old pattern's mix-ups are its own, whatever the target, and none is reported twice.
+pub proof fn mix_ups_are_told_apart(pattern: Str, from: Dialect, to: Dialect) {
+  claim if translate(pattern, from, to) returns translation
+      and parse(pattern, from) returns pieces {
+    translation.mix_ups == mix_ups.find_mix_ups(pieces)
+  }
+
+  claim if translate(pattern, from, to) returns translation {
+    mix_ups.has_no_repeats(translation.mix_ups + translation.new_mix_ups)
+  }
+}
+
 // A code that the source's table doesn't know is refused, wherever it stands outside quotes.
 pub proof fn unknown_code_is_refused(pattern: Str, at: Size, from: Dialect, to: Dialect) {
   spec chars = pattern.char_list()
