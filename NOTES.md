@@ -34,6 +34,8 @@ None.
   identifier. A calendar year never stands in for a week-based one.
 - `%c`, `%x`, `%X` and `%r` depend on the locale, so a target without them drops them. `%c` and `%x`
   count as having a month when they're beside a week-based year.
+- A calendar year beside an ISO or locale's week number draws no warning if the pattern has a
+  week-based year too. Nor does a week-based year beside `%U`, `%W` or the week of the month.
 - Shorthands are written out, even into the same dialect, so `%F` becomes `%Y-%m-%d`. The target's
   shorthand is only used where it holds a field that has no code of its own.
 - A literal that the target can't protect, such as the `1` of `Q1` in an example date, is left out and

@@ -131,6 +131,20 @@ test "a mix-up is reported whether or not the translation is exact" {
   expect translate("YYYY-MM-dd", java, each(posix, go)).mix_ups == [:week_year_with_month]
 }
 
+// The mix-ups of a Java pattern that Unicode spells the same way.
+fn mix_ups_of_unchanged(pattern: Str) -> List<MixUp> {
+  translation = translate(pattern, java, unicode)
+  expect translation.is_exact() and translation.pattern == pattern
+  expect translation.warnings() == translation.mix_ups.map(mix_up => "{mix_up}")
+  translation.mix_ups
+}
+
+test "a year beside a field that's counted by the other kind of year draws a warning" {
+  expect mix_ups_of_unchanged(each("yyyy-ww", "w/yy")) == [:calendar_year_with_week]
+  expect mix_ups_of_unchanged(each("YYYY 'Q'Q", "YYYY dd", "YYYY-DDD")) == [:week_year_with_day]
+  expect mix_ups_of_unchanged(each("YYYY-ww", "ww", "yyyy 'Q'Q", "YYYY-ww (yyyy)")) == []
+}
+
 test "a week-based year beside %c draws its warning, even where %c is dropped" {
   expect translate("%G %c", posix, each(posix, java, go)).mix_ups == [:week_year_with_month]
   expect translate_strict("%G %c", posix, posix) fails HasWarnings { .. }

@@ -21,6 +21,9 @@ pub MixUp is Shown {
 
 pub fn find_mix_ups(pieces: [Piece]) -> List<MixUp> {
   claim result.has(:week_year_with_month) == mixes_week_year_and_month(pieces)
+  claim result.has(:week_year_with_day)
+    == (mixes_week_year_and_day(pieces) and not mixes_week_year_and_month(pieces))
+  claim result.has(:calendar_year_with_week) == has_week_without_its_year(pieces)
   claim has_no_repeats(result)
 
   MixUp.all.filter(mix_up => applies(mix_up, pieces))
@@ -48,6 +51,23 @@ pub spec fn mixes_week_year_and_month(pieces: [Piece]) -> Bool {
     and any piece in pieces {
       piece is :field(month) and month.meaning is :month | :local_date | :local_date_time
     }
+}
+
+// These name their meanings apart from the lists below, so that a slip in one of those is caught.
+spec fn mixes_week_year_and_day(pieces: [Piece]) -> Bool {
+  (shows(pieces, :iso_week_year) or shows(pieces, :local_week_year))
+    and (shows(pieces, :day) or shows(pieces, :day_of_year) or shows(pieces, :quarter))
+}
+
+// `%U` and `%W` are counted by the calendar year, so they belong beside it.
+spec fn has_week_without_its_year(pieces: [Piece]) -> Bool {
+  (shows(pieces, :iso_week) or shows(pieces, :local_week))
+    and shows(pieces, :year)
+    and not (shows(pieces, :iso_week_year) or shows(pieces, :local_week_year))
+}
+
+spec fn shows(pieces: [Piece], meaning: Meaning) -> Bool {
+  any piece in pieces { piece is :field(found) and found.meaning == meaning }
 }
 
 const week_years: List<Meaning> = [:iso_week_year, :local_week_year]
