@@ -49,6 +49,7 @@ None.
 - A minute belongs after an hour or before a second. A month number there draws a warning, and so does
   a minute that's elsewhere and beside a year or a day. One that could be right, as in `HH MM/dd`,
   only draws it if the pattern has that field twice.
+- A 24-hour clock beside an AM/PM marker draws no warning if the pattern has a 12-hour clock too.
 - A pattern of only text draws a warning, since it's probably in another dialect. An empty one
   doesn't, and it's never reported of the new pattern.
 - Rare codes aren't in the tables, and so are refused. Among them are Java's optional sections, day

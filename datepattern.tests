@@ -145,6 +145,15 @@ test "a year beside a field that's counted by the other kind of year draws a war
   expect mix_ups_of_unchanged(each("YYYY-ww", "ww", "yyyy 'Q'Q", "YYYY-ww (yyyy)")) == []
 }
 
+test "any 12-hour clock needs an AM/PM marker, and no 24-hour clock does" {
+  hour_12 = each("h", "hh", "K", "KK")
+  hour_24 = each("H", "HH", "k", "kk")
+  expect mix_ups_of_unchanged("{hour_12}:mm") == [:hour_12_without_am_pm]
+  expect mix_ups_of_unchanged("{hour_24}:mm a") == [:hour_24_with_am_pm]
+  expect mix_ups_of_unchanged("{hour_12}:mm a") == [] and mix_ups_of_unchanged("{hour_24}:mm") == []
+  expect mix_ups_of_unchanged("{hour_12}:mm a ({hour_24}:mm)") == []
+}
+
 test "a week-based year beside %c draws its warning, even where %c is dropped" {
   expect translate("%G %c", posix, each(posix, java, go)).mix_ups == [:week_year_with_month]
   expect translate_strict("%G %c", posix, posix) fails HasWarnings { .. }

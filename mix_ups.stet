@@ -24,6 +24,10 @@ pub fn find_mix_ups(pieces: [Piece]) -> List<MixUp> {
   claim result.has(:week_year_with_day)
     == (mixes_week_year_and_day(pieces) and not mixes_week_year_and_month(pieces))
   claim result.has(:calendar_year_with_week) == has_week_without_its_year(pieces)
+  claim result.has(:hour_12_without_am_pm)
+    == (has_12_hour_clock(pieces) and not shows(pieces, :am_pm))
+  claim result.has(:hour_24_with_am_pm)
+    == (has_24_hour_clock(pieces) and shows(pieces, :am_pm) and not has_12_hour_clock(pieces))
   claim has_no_repeats(result)
 
   MixUp.all.filter(mix_up => applies(mix_up, pieces))
@@ -64,6 +68,14 @@ spec fn has_week_without_its_year(pieces: [Piece]) -> Bool {
   (shows(pieces, :iso_week) or shows(pieces, :local_week))
     and shows(pieces, :year)
     and not (shows(pieces, :iso_week_year) or shows(pieces, :local_week_year))
+}
+
+spec fn has_12_hour_clock(pieces: [Piece]) -> Bool {
+  shows(pieces, :hour_1_to_12) or shows(pieces, :hour_0_to_11)
+}
+
+spec fn has_24_hour_clock(pieces: [Piece]) -> Bool {
+  shows(pieces, :hour_0_to_23) or shows(pieces, :hour_1_to_24)
 }
 
 spec fn shows(pieces: [Piece], meaning: Meaning) -> Bool {
