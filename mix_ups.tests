@@ -43,6 +43,16 @@ test "a month in a time is named, even without a colon" {
   expect in_posix(each("%Y%m%d_%H%m%S", "%Y%m%d%H%m", "%F %H-%m-%S", "%Hh%m")) == [:month_in_time]
 }
 
+test "every kind of hour makes a time, and every kind of year makes a date" {
+  expect in_java(each("HHMM", "kkMM", "hhMM a", "KKMM a")) == [:month_in_time]
+  expect in_java(each("yyyy-mm", "YYYY-mm")) == [:minute_in_date]
+  expect in_posix("%G-%M") == [:minute_in_date]
+}
+
+test "a field that could be a slip isn't named where the others explain it" {
+  expect in_java(each("ss mm dd", "yyyy-MM-dd (DDD)", "SSS")) == []
+}
+
 test "ordinary patterns draw no warning" {
   expect in_java(
     each("", "yyyy-MM-dd'T'HH:mm:ss.SSSXXX", "YYYY-'W'ww-e", "h:mm a, d MMM", "yyyy-DDD")
