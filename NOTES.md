@@ -31,7 +31,8 @@ None.
 - `y` is an unpadded year, so writing it as `%Y` or `2006` is reported as a change of padding.
 - A stand-in has the same meaning in another style, or else counts the same thing another way: week
   numbers, week-based years, weekday numbers, hours on the same clock, and zones by name or
-  identifier. A calendar year never stands in for a week-based one.
+  identifier. Another style of the same field is nearer than any of those. A calendar year never
+  stands in for a week-based one.
 - `%c`, `%x`, `%X` and `%r` depend on the locale, so a target without them drops them. `%c` and `%x`
   count as having a month when they're beside a week-based year.
 - A calendar year beside an ISO or locale's week number draws no warning if the pattern has a

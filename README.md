@@ -84,6 +84,7 @@ These hold for every pattern and every pair of tables, including your own. "Read
 - A translation marked exact reads back as the same fields and literals.
 - Every translation, exact or not, reads back as the old pattern's pieces in order, each of them kept, dropped, or (for a field) replaced by one field. So literal text never turns into a field, and adjacent fields never merge.
 - The losses name each field and each character that was dropped or replaced, once and in order, and nothing else. A field is only replaced by another style of itself, or by one that NOTES.md lists as counting the same thing. A calendar year, a month or a day of the month or year always keeps its meaning.
+- Another style of the same field counts as a nearer stand-in than any other field. That the writer then picks the nearest is only tested.
 - A target that quotes with apostrophes or backslashes keeps all text. One with percent codes keeps all that begins no reserved spelling, and one with brackets keeps all but perhaps `]`. Any target keeps a character that begins none of its codes, quotes or reserved spellings.
 - A field is kept if the target has a code for just that field, and it stands apart: on each side is the pattern's end or text that the target is sure to keep, as above, and the text after it can't run into that code. A pattern of only such fields and text translates exactly. keeping.stet has the conditions.
 - A week-based year and a month, anywhere in the old pattern or the new one, always draw a warning. `%c` and `%x` count as a month.

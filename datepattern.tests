@@ -103,6 +103,25 @@ test "another convention for the same thing may stand in, but another thing may 
   expect roughly("%G|%C|%s", glibc, go) == "||"
 }
 
+test "a week number changes its padding, and not how it's counted" {
+  (pattern, padded) = each(("%-U", "%U"), ("%_W", "%W"))
+  translation = translate(pattern, glibc, posix)
+  expect translation.pattern == padded
+  expect translation.losses is [:replaced_field(wanted, written, :unsupported)]
+    and written == Field { ..wanted, style: :zero_padded(2) }
+}
+
+test "another style of the same field is nearer than any other field" (wanted: Style, own: Style) {
+  meaning = each(Meaning.all)
+  from = Dialect(:percent_code, [Code("%x", meaning, wanted)])
+
+  // Every other field is offered in just the style that's wanted.
+  others = Meaning.all.filter(other => other != meaning)
+  codes = others.map(other => Code("%{other.name};", other, wanted)) + [Code("%own", meaning, own)]
+  to = Dialect(:percent_code, each(codes, codes.reversed()))
+  expect translate("%x, %x", from, to).pattern == "%own, %own"
+}
+
 test "a field that would merge with the next gives way to a stand-in" {
   expect roughly("%-m%-S", glibc, go) == "015"
   expect roughly("%bth", glibc, go) == "Januaryth"

@@ -41,13 +41,20 @@ spec fn count_the_same(a: Meaning, b: Meaning) -> Bool {
   a == b or any group in groups { group.has(a) and group.has(b) }
 }
 
-// Lower is nearer. Any style of the same meaning is nearer than another meaning.
+// Lower is nearer.
 pub fn distance(wanted: Field, offered: Field) -> Distance {
   (
     offered.meaning != wanted.meaning,
     style_distance(wanted.style, offered.style),
     places_apart(wanted.style, offered.style),
   )
+}
+
+// Any style of the same meaning is nearer than another meaning, which would print another value.
+pub proof fn same_meaning_is_nearer(wanted: Field, restyled: Field, other: Field) {
+  require restyled.meaning == wanted.meaning, other.meaning != wanted.meaning
+
+  claim distance(wanted, restyled) < distance(wanted, other)
 }
 
 pub type Distance = (Bool, Int, Int)
