@@ -52,7 +52,7 @@ None.
   only draws it if the pattern has that field twice.
 - A 24-hour clock beside an AM/PM marker draws no warning if the pattern has a 12-hour clock too.
 - A pattern of only text draws a warning, since it's probably in another dialect. An empty one
-  doesn't, and it's never reported of the new pattern.
+  doesn't, and nor does a new pattern that the translation left with only text.
 - Rare codes aren't in the tables, and so are refused. Among them are Java's optional sections, day
   periods (`B`), most `%E` and `%O` forms, and widths such as `%10Y`.
 - A NUL would end a strftime pattern, so the included percent-code tables refuse one in a source, and

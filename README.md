@@ -33,7 +33,7 @@ demo/main.stet is a longer example, which takes your own strftime patterns as ar
 A `Translation` has the new `pattern`, and three lists that `warnings()` puts into words, in this order:
 - `losses` are the fields and text that were left out, and the fields that were replaced by the nearest that the target has. It `is_exact()` if there are none.
 - `mix_ups` are likely mistakes in the pattern that you gave, such as `YYYY-MM-dd`, `yyyy-mm-dd`, `HH:MM` or `hh:mm` with no AM/PM. They're translated as they stand, so an exact translation can have some.
-- `new_mix_ups` are those that the new pattern has and yours doesn't, since a stand-in or a dropped piece brought them in. `%Y-%U` is sound, but in Java it becomes `yyyy-ww`, which shows the wrong year near New Year. Each one's warning begins "in the new pattern, ". An exact translation has none.
+- `new_mix_ups` are those that the new pattern has and yours doesn't, since a stand-in or a dropped piece brought them in. `%Y-%U` is sound, but in Java it becomes `yyyy-ww`, which shows the wrong year near New Year. Each one's warning begins "in the new pattern, ". Being only text doesn't count as one, and an exact translation has none.
 
 An exact translation has the same fields, but two formatters can still print them differently. It assumes that:
 - both use the same language and the Gregorian calendar, which ICU doesn't in Thailand or before 1582
@@ -102,5 +102,5 @@ The proofs stop at the tables and at grammar.stet. They can't show that those de
 - That the included tables, and the rules in grammar.stet, agree with the real formatters. test/real_formatters.py compares about 200,000 patterns, at three moments each, with glibc, Python, GNU date, ICU, Java and Go, in English. `posix` is only compared with glibc. Brackets and backslashes are compared with small imitations of Day.js and PHP, and not with those programs. If the tools for ICU, Java or Go are missing, it checks the rest, and then reports itself as skipped. Each of their codes is also tested against a recording of what they printed, which needs no tools.
 - That a translation keeps what it can in the other cases, and picks the nearest stand-in. Those cases include fields that touch, fields that the target only has in a shorthand, Go's fractions, and text that could begin one of Go's codes (as `-`, `.` and `,` can) with the fields beside it. The writer looks one piece ahead, so where several codes collide (as in `LLLLML`) or two shorthands overlap, it may report a loss that a full search would avoid.
 - That ordinary layouts, and any code before a space, meet the conditions for standing apart in the included tables.
-- How dropped characters are grouped into losses, the cause that a loss gives, the code or quote that an error names, the wording of warnings, and the other mix-ups.
+- How dropped characters are grouped into losses, the cause that a loss gives, the code or quote that an error names, the wording of warnings, the order within each list of mix-ups, and which patterns draw the mix-ups that aren't named above.
 - That the time it takes is proportional to the pattern's size. A megabyte takes from a second or two to half a minute, depending on its fields. It can be quadratic for a hand-written table that quotes with apostrophes and also has one in `unless_before` or a reserved spelling, where 60 KB took a second.
