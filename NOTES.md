@@ -1,7 +1,9 @@
 # Notes
 
 ## Open questions
-None.
+- May a clipped pattern stop after a fraction whose zeros are trimmed? It should "go on like any
+  pattern", but Go's `.999` prints nothing at a whole second, not even its `.`. Clipping `.999.jpg`
+  would then take the `.` of `.jpg`, against rule 11. So for now that pattern ends at the fraction.
 
 ## Rules that must always hold
 1. A translation marked exact reads back as the same fields and literals.
@@ -16,6 +18,11 @@ None.
    text, then the translation has already warned me of it.
 10. I can tell a mistake of mine from one that the translation brought in, and no mix-up is reported
     twice.
+11. In parts, none of my text is ever lost or turned into a field, whatever the two tables.
+12. In parts, a field that has a code of its own in the target is always kept, whatever stands beside
+    it.
+13. Parts marked exact, each read back alone and then joined without what's clipped, are the same
+    fields and literals as my pattern.
 
 ## Other rules
 - Patterns are for formatting. Nothing is promised about how a library parses dates with them.
@@ -36,7 +43,9 @@ None.
 - `%c`, `%x`, `%X` and `%r` depend on the locale, so a target without them drops them. `%c` and `%x`
   count as having a month when they're beside a week-based year.
 - A calendar year beside an ISO or locale's week number draws no warning if the pattern has a
-  week-based year too. Nor does a week-based year beside `%U`, `%W` or the week of the month.
+  week-based year too. Nor does a week-based year beside the week of the month.
+- A week-based year beside `%U` or `%W` draws a warning, unless the pattern has a calendar year too.
+  `%c`, `%x` and a century don't count as one. One year can draw two different warnings.
 - Shorthands are written out, even into the same dialect, so `%F` becomes `%Y-%m-%d`. The target's
   shorthand is only used where it holds a field that has no code of its own.
 - A literal that the target can't protect, such as the `1` of `Q1` in an example date, is left out and
@@ -61,3 +70,9 @@ None.
 - Java's `ppd` and the like are neither read nor written straight before a letter that can be a
   number, since Java 17 throws an exception there.
 - A `PatternError`'s `at` counts characters from 0, and its message counts them from 1.
+- In parts, a field gets the stand-in that it would get alone, even if that takes a cut. One that has
+  a code of its own comes before one that needs a clip. A field only gets another stand-in from a
+  shorthand that saves a field, or where the ordinary translation finds a nearer one and needs no cut.
+- A shorthand that begins with text can be clipped too, if the rest of it matches. So can a code whose
+  text is in my pattern, but belongs to the shorthand before it. Nothing is clipped from a part's end.
+- A trimmed fraction only takes its separator away with it if they're in the same part.
