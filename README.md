@@ -88,7 +88,7 @@ These hold for every pattern and every pair of tables, including your own. "Read
 - A target that quotes with apostrophes or backslashes keeps all text. One with percent codes keeps all that begins no reserved spelling, and one with brackets keeps all but perhaps `]`. Any target keeps a character that begins none of its codes, quotes or reserved spellings.
 - A field is kept if the target has a code for just that field, and it stands apart: on each side is the pattern's end or text that the target is sure to keep, as above, and the text after it can't run into that code. A pattern of only such fields and text translates exactly. keeping.stet has the conditions.
 - A week-based year and a month, anywhere in the old pattern or the new one, always draw a warning. `%c` and `%x` count as a month.
-- So does a week-based year with a calendar quarter, a day of the month or a day of the year. A calendar year with an ISO or locale's week number draws one unless the pattern has a week-based year too.
+- So does a week-based year with a calendar quarter, a day of the month or a day of the year. A calendar year with an ISO or locale's week number draws one unless the pattern has a week-based year too. A week-based year with `%U`'s or `%W`'s week number draws one unless the pattern has a calendar year too.
 - A 12-hour clock without AM/PM always draws a warning. So does a 24-hour clock with it, unless the pattern has a 12-hour clock too.
 - `new_mix_ups` has just the mix-ups that the new pattern would draw if you passed it in, less those in `mix_ups` and "the pattern is only text". `mix_ups` depends on the old pattern alone, and no mix-up is reported twice.
 - Outside quotes, a percent code, a run of letters or a reserved spelling that no row covers is refused, and never passed on as text.

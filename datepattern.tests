@@ -196,6 +196,26 @@ test "the warning of a calendar year with a week number says what goes wrong" {
   expect translation.warnings() == [wrong_year]
 }
 
+const wrong_week = "a week-based year is used with a week number that belongs to the calendar "
+  + "year, so dates near New Year will show the wrong year"
+
+test "a week-based year with %U or %W draws a warning, unless there's a calendar year too" {
+  pattern = each("%G-%U", "%g-%W")
+  translation = translate(pattern, posix, glibc)
+  expect translation.is_exact() and translation.pattern == pattern
+  expect translation.mix_ups == [:week_year_with_calendar_week]
+  expect translation.warnings() == [wrong_week]
+  expect translate_strict(pattern, posix, glibc) fails HasWarnings { .. }
+  expect translate_strict("%G-%V %Y-%U", posix, glibc) == "%G-%V %Y-%U"
+}
+
+test "a stand-in can put %U beside a week-based year" {
+  no_iso_week = Dialect(:percent_code, posix.codes.filter(code => code.spelling != "%V"))
+  translation = translate("%G-%V", posix, no_iso_week)
+  expect translation.pattern == "%G-%U"
+  expect translation.warnings()[1..] == ["in the new pattern, {wrong_week}"]
+}
+
 const no_am_pm = "a 12-hour clock has no AM/PM marker, so morning and evening look the same"
 
 const replaced_week = "replaced the week number counted from the first Sunday (zero-padded to 2) "

@@ -2,17 +2,18 @@
 
 import ./fields { Field, Meaning, Piece }
 
-pub table MixUp           | explanation: Str {
-  week_year_with_month    | "a week-based year is used with a calendar month, so dates near New Year will show the wrong year"
-  week_year_with_day      | "a week-based year is used with a calendar day or quarter, so dates near New Year will show the wrong year"
-  calendar_year_with_week | "a calendar year is used with a week number that belongs to a week-based year, so dates near New Year will show the wrong year"
-  day_of_year_with_month  | "the day of the year is used with a month, where the day of the month was probably meant"
-  minute_in_date          | "a minute stands in a date, where the month was probably meant"
-  month_in_time           | "a month stands in a time, where the minute was probably meant"
-  fraction_without_second | "a fraction follows the minute, where the second was probably meant"
-  hour_12_without_am_pm   | "a 12-hour clock has no AM/PM marker, so morning and evening look the same"
-  hour_24_with_am_pm      | "a 24-hour clock has an AM/PM marker"
-  no_fields               | "the pattern is only text, so it may be in another dialect"
+pub table MixUp                | explanation: Str {
+  week_year_with_month         | "a week-based year is used with a calendar month, so dates near New Year will show the wrong year"
+  week_year_with_day           | "a week-based year is used with a calendar day or quarter, so dates near New Year will show the wrong year"
+  calendar_year_with_week      | "a calendar year is used with a week number that belongs to a week-based year, so dates near New Year will show the wrong year"
+  week_year_with_calendar_week | "a week-based year is used with a week number that belongs to the calendar year, so dates near New Year will show the wrong year"
+  day_of_year_with_month       | "the day of the year is used with a month, where the day of the month was probably meant"
+  minute_in_date               | "a minute stands in a date, where the month was probably meant"
+  month_in_time                | "a month stands in a time, where the minute was probably meant"
+  fraction_without_second      | "a fraction follows the minute, where the second was probably meant"
+  hour_12_without_am_pm        | "a 12-hour clock has no AM/PM marker, so morning and evening look the same"
+  hour_24_with_am_pm           | "a 24-hour clock has an AM/PM marker"
+  no_fields                    | "the pattern is only text, so it may be in another dialect"
 }
 
 pub MixUp is Shown {
@@ -24,6 +25,7 @@ pub fn find_mix_ups(pieces: [Piece]) -> List<MixUp> {
   claim result.has(:week_year_with_day)
     == (mixes_week_year_and_day(pieces) and not mixes_week_year_and_month(pieces))
   claim result.has(:calendar_year_with_week) == has_week_without_its_year(pieces)
+  claim result.has(:week_year_with_calendar_week) == has_calendar_week_without_its_year(pieces)
   claim result.has(:hour_12_without_am_pm)
     == (has_12_hour_clock(pieces) and not shows(pieces, :am_pm))
   claim result.has(:hour_24_with_am_pm)
@@ -70,6 +72,12 @@ spec fn has_week_without_its_year(pieces: [Piece]) -> Bool {
     and not (shows(pieces, :iso_week_year) or shows(pieces, :local_week_year))
 }
 
+spec fn has_calendar_week_without_its_year(pieces: [Piece]) -> Bool {
+  (shows(pieces, :week_from_sunday) or shows(pieces, :week_from_monday))
+    and (shows(pieces, :iso_week_year) or shows(pieces, :local_week_year))
+    and not shows(pieces, :year)
+}
+
 spec fn has_12_hour_clock(pieces: [Piece]) -> Bool {
   shows(pieces, :hour_1_to_12) or shows(pieces, :hour_0_to_11)
 }
@@ -100,6 +108,9 @@ fn applies(mix_up: MixUp, pieces: [Piece]) -> Bool {
       and not has(pieces, months)
     :calendar_year_with_week =>
       has(pieces, [:year]) and has(pieces, [:iso_week, :local_week]) and not has(pieces, week_years)
+    :week_year_with_calendar_week => has(pieces, week_years)
+      and has(pieces, [:week_from_sunday, :week_from_monday])
+      and not has(pieces, [:year])
     :day_of_year_with_month =>
       has(pieces, [:day_of_year]) and has(pieces, [:month]) and not has(pieces, [:day])
     :minute_in_date => has_minute_in_date(fields_in(pieces))

@@ -23,6 +23,19 @@ test "they mix in any style, whatever surrounds them" (around: List<Piece>, a: S
   expect find_mix_ups(around + [month, year]).has(:week_year_with_month)
 }
 
+test "either week-based year mixes with either week of the calendar year" (a: Style, b: Style) {
+  year = field(each(:iso_week_year, :local_week_year), a)
+  week = field(each(:week_from_sunday, :week_from_monday), b)
+  expect find_mix_ups([week, year]) == [:week_year_with_calendar_week]
+  expect find_mix_ups([year, week, field(:year, a)]) == []
+  expect find_mix_ups([year, field(:week_of_month, b)]) == []
+}
+
+test "one week-based year can draw two warnings" {
+  expect in_posix("%G-%U %m %j")
+    == [:week_year_with_month, :week_year_with_calendar_week, :day_of_year_with_month]
+}
+
 test "each other slip is named" {
   expect in_java("YYYY-DDD") == [:week_year_with_day]
   expect in_posix("%Y-W%V") == [:calendar_year_with_week]
