@@ -85,6 +85,8 @@ pub fn field(meaning: Meaning, style: Style) -> Piece { :field(Field { meaning, 
 
 pub fn literals(text: Str) -> List<Piece> { text.char_list().map(c => :literal(c)) }
 
+pub fn has_field(pieces: [Piece]) -> Bool { pieces.any(piece => piece is :field(_)) }
+
 pub Field is Shown {
   fn text(self) -> Text {
     detail = describe(@style) else return "the {@meaning.description}"

@@ -112,19 +112,23 @@ fn rank(way: Proposal, pieces: [Piece], dialect: Dialect) -> (Int, Int) {
 
 // Counts the fields that a shorthand keeps, and that have no code of their own. None is saved at
 // the price of replacing a field that has one.
-fn Proposal.fields_saved(self, dialect: Dialect) -> Size {
+pub fn Proposal.fields_saved(self, dialect: Dialect) -> Size {
   if @outcomes.last() is some(:replaced(wanted, _)) and has_own_code(wanted, dialect) { return 0 }
   @outcomes.count(outcome => outcome is :kept(:field(kept)) and not has_own_code(kept, dialect))
 }
 
-fn has_own_code(field: Field, dialect: Dialect) -> Bool {
+pub fn has_own_code(field: Field, dialect: Dialect) -> Bool {
   dialect.codes.any(code => code.pieces == [:field(field)])
 }
 
 const harm_of_dropping = 2
 
-fn Proposal.harm(self) -> Int {
-  if @outcomes.last() is some(:replaced(_, _)) { 1 } else { 0 }
+pub fn Proposal.harm(self) -> Int {
+  match @outcomes.last() {
+    some(:dropped(_)) => harm_of_dropping
+    some(:replaced(_, _)) => 1
+    else => 0
+  }
 }
 
 fn harm_to_previous(next: Proposal, pieces: [Piece], dialect: Dialect) -> Int {
@@ -169,7 +173,7 @@ fn code_proposals(pieces: [Piece], dialect: Dialect) -> List<Proposal> {
   found.sorted_by(proposal => (proposal.distance(), proposal.outcomes.size))
 }
 
-fn Proposal.distance(self) -> Distance {
+pub fn Proposal.distance(self) -> Distance {
   if @outcomes.last() is some(:replaced(wanted, written)) {
     distance(wanted, written)
   } else {
@@ -178,7 +182,7 @@ fn Proposal.distance(self) -> Distance {
 }
 
 // A code's last piece may be a stand-in, but any before it have to match.
-fn propose_code(code: Code, pieces: [Piece]) -> Proposal? {
+pub fn propose_code(code: Code, pieces: [Piece]) -> Proposal? {
   require pieces.size > 0
   claim if result is some(proposal) {
     accounts_for_end(proposal.outcomes, pieces)

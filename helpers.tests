@@ -1,0 +1,17 @@
+import ./dialect { Code, Dialect, Notation }
+import ./reader { read_pattern }
+import ./tables/strftime { gnu_date }
+
+// Makes a table from rows such as "mm=%M|LT=%-I:%M", which say in GNU date's codes what each means.
+pub fn table_of(rows: Str, notation: Notation = :repeated_letter(:apostrophes)) -> Dialect {
+  var codes = List<Code>()
+  for row in rows.split('|') {
+    (spelling, layout) = row.cut('=')
+    codes.push(Code {
+      spelling,
+      pieces: read_pattern(layout else panic("no = in {row}"), gnu_date),
+    })
+  }
+
+  Dialect(notation, codes)
+}

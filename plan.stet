@@ -1,0 +1,95 @@
+// Decides what becomes of each piece of a pattern that may be cut into parts.
+//
+// A cut can keep any two codes apart, so nothing here depends on how they're spelled.
+
+import ./dialect { Code, Dialect }
+import ./fields { Piece, has_field }
+import ./outcome { Outcome }
+import ./proposals { Proposal, has_own_code, propose_code, text_only }
+import ./stand_ins { Distance }
+
+// The pieces that one code writes. With no code, it's a character of text or a dropped field.
+pub data Step { outcomes: List<Outcome>, code: Frozen<Code>? }
+
+// Returns the steps that lose the least. A shorthand is only among them if a field needs it.
+pub fn plan_steps(pieces: [Piece], dialect: Dialect) -> List<Step> {
+  var choices = choose_steps(pieces, dialect), backward = List<Step>()
+  while choices.pop() is some(choice) {
+    choices.truncate(choices.size + 1 - choice.step.outcomes.size)
+    backward.push(choice.step)
+  }
+
+  backward.reverse()
+  backward
+}
+
+// The last step of a plan for the pattern's first pieces.
+data Choice { step: Step, rank: Rank }
+
+// Lower is better, and each field only breaks a tie in those above it.
+data Rank {
+  harm: Int,  // This counts the whole plan.
+  // These two choose the stand-in that a field would get alone.
+  stands_in_by_shorthand: Bool,
+  distance: Distance,
+  // These two choose between shorthands as the ordinary translation does.
+  minus_fields_saved: Int,
+  size: Size,
+}
+
+Rank is Ordered
+
+// Makes a choice for the first piece, the first two, and so on. Shorthands can overlap, so taking
+// whichever saves the most at one place could lose more at another.
+fn choose_steps(pieces: [Piece], dialect: Dialect) -> List<Choice> {
+  codes = dialect.codes.filter(code => has_field(code.pieces)).map(code => Frozen.of(code))
+  var choices = List<Choice>()
+  for at in 0..pieces.size {
+    choices.push(choose_last(pieces[..at + 1], choices, codes, dialect))
+  }
+
+  choices
+}
+
+fn choose_last(
+  pieces: [Piece],
+  earlier: [Choice],
+  codes: [Frozen<Code>],
+  dialect: Dialect,
+) -> Choice {
+  require pieces.size == earlier.size + 1
+
+  must_keep = pieces[earlier.size] is :field(last) and has_own_code(last, dialect)
+  var choices = List<Choice>()
+  if not must_keep {
+    without_code = Proposal { spelling: [], outcomes: text_only(pieces[earlier.size..]) }
+    choices.push(ranked(without_code, none, earlier, dialect))
+  }
+
+  for code in codes {
+    way = propose_code(code.value, pieces) else continue
+    if must_keep and way.harm() > 0 { continue }
+    choices.push(ranked(way, code, earlier, dialect))
+  }
+
+  choices.min_by(choice => choice.rank) else never
+}
+
+fn ranked(
+  take way: Proposal,
+  take code: Frozen<Code>?,
+  earlier: [Choice],
+  dialect: Dialect,
+) -> Choice {
+  size = way.outcomes.size
+  before = earlier.get(earlier.size - size)?.rank  // This is none for the pattern's first step.
+  rank = Rank {
+    harm: (before?.harm else 0) + way.harm(),
+    stands_in_by_shorthand: size > 1 and way.harm() > 0,
+    distance: way.distance(),
+    minus_fields_saved: -way.fields_saved(dialect),
+    size,
+  }
+
+  Choice { step: Step { outcomes: way.outcomes, code }, rank }
+}
