@@ -32,6 +32,13 @@ pub fn Draft.try_prepend(edit self, spelling: [Char], pieces: [Piece], dialect: 
   true
 }
 
+// Takes back what `try_prepend` has added since the pattern had this size.
+pub fn Draft.keep_last(edit self, size: Size) {
+  require size <= @chars().size
+
+  @start = @buffer.size - size
+}
+
 // Puts text at the front, in apostrophes. Two pairs can't touch, since 'a''b' has an apostrophe in
 // it, so any quoted text that was at the front goes in the same pair.
 pub fn Draft.prepend_in_apostrophes(edit self, text: [Char], dialect: Dialect) {

@@ -1,4 +1,5 @@
 import ./dialect { Code, Dialect, Notation }
+import ./parts { Part }
 import ./reader { read_pattern }
 import ./tables/strftime { gnu_date }
 
@@ -14,4 +15,14 @@ pub fn table_of(rows: Str, notation: Notation = :repeated_letter(:apostrophes)) 
   }
 
   Dialect(notation, codes)
+}
+
+// Shows parts as <text> and [pattern].
+pub fn shown(parts: [Part]) -> Text {
+  parts
+    .map(part => match part {
+      :text(text) => "<{text}>"
+      :pattern(pattern) => "[{pattern}]"
+    })
+    .join("")
 }

@@ -1,0 +1,96 @@
+// Writes a layout as parts, from its end to its start. Each pattern grows until the next stretch of
+// text, or the code before that, won't read back in front of it.
+
+import ./dialect { Dialect }
+import ./draft { Draft }
+import ./fields { has_field }
+import ./layout { Layout }
+import ./outcome { written_pieces }
+import ./parts { Part }
+import ./proposals { Proposal, proposals }
+import ./quotes { quote, text_in }
+import ./writer { write_pattern }
+
+pub fn cut(layout: Layout, dialect: Dialect) -> List<Part> {
+  var backward = List<Part>(), end = layout.pieces.size
+  while end > 0 {
+    if last_pattern(layout, end, dialect) is some((start, part)) {
+      backward.push(part)
+      end = start
+    }
+
+    start = layout.stretch_start(end)
+    if start < end {
+      backward.push(:text(Text.from_chars(text_in(layout.pieces[start..end]))))
+    }
+
+    end = start
+  }
+
+  backward.reverse()
+  backward
+}
+
+// Returns the longest pattern that ends at `end` and has a field, and where it starts.
+fn last_pattern(layout: Layout, end: Size, dialect: Dialect) -> (Size, Part)? {
+  if layout.stretch_start(end) == 0 { return none }
+
+  var draft = Draft.new()
+  var start = try extend(layout, end, dialect, edit draft)
+  while start > 0 {
+    start = extend(layout, start, dialect, edit draft) else break
+  }
+
+  (start, :pattern(Text.from_chars(draft.chars())))
+}
+
+// Writes the stretch before `end` and the code before that, and returns where they start. If they
+// don't both fit, it leaves the draft as it was.
+fn extend(layout: Layout, end: Size, dialect: Dialect, edit draft: Draft) -> Size? {
+  size = draft.chars().size
+  if write_to_field(layout, end, dialect, edit draft) is some(start) { return start }
+  draft.keep_last(size)
+
+  // In a table written by hand, text may only fit if all of it is in one pair of quotes.
+  :repeated_letter(quoting) = dialect.notation else return none
+  code_end = layout.stretch_start(end)
+  stretch = layout.pieces[code_end..end]
+  if draft.try_prepend(quote(text_in(stretch), quoting), stretch, dialect) {
+    if write_to_field(layout, code_end, dialect, edit draft) is some(start) { return start }
+    draft.keep_last(size)
+  }
+
+  none
+}
+
+// Writes tokens until one has a field, or the layout's start is reached.
+fn write_to_field(layout: Layout, end: Size, dialect: Dialect, edit draft: Draft) -> Size? {
+  code_end = layout.stretch_start(end)
+  var start = end
+  while start > 0 and start >= code_end {
+    start = try write_token(layout, start, dialect, edit draft)
+  }
+
+  start
+}
+
+// Writes one token for just the pieces before `end`, and returns where they start.
+fn write_token(layout: Layout, end: Size, dialect: Dialect, edit draft: Draft) -> Size? {
+  for way in proposals(layout.pieces[..end], dialect) {
+    start = end - way.outcomes.size
+    if not layout.can_cut(start) or splits_stretch(way, layout, end, dialect) { continue }
+    if draft.try_prepend(way.spelling, layout.pieces[start..end], dialect) { return start }
+  }
+
+  none
+}
+
+// Says whether a shorthand that no field needs would take the end of a stretch that has to be cut.
+fn splits_stretch(way: Proposal, layout: Layout, end: Size, dialect: Dialect) -> Bool {
+  start = end - way.outcomes.size
+  takes_text = layout.roles[start] is :in_stretch and has_field(layout.pieces[start..end])
+  if not takes_text or way.fields_saved(dialect) > 0 { return false }
+
+  with_stretch = layout.pieces[layout.stretch_start(start)..end]
+  written_pieces(write_pattern(with_stretch, dialect).outcomes) != with_stretch
+}
