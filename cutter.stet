@@ -1,17 +1,47 @@
-// Writes a layout as parts, from its end to its start. Each pattern grows until the next stretch of
+// Writes pieces as parts, from the end to the start. Each pattern grows until the next stretch of
 // text, or the code before that, won't read back in front of it.
 
 import ./dialect { Dialect }
 import ./draft { Draft }
-import ./fields { has_field }
+import ./fields { Piece, has_field }
 import ./layout { Layout }
-import ./outcome { written_pieces }
+import ./outcome { Outcome, written_pieces }
 import ./parts { Part }
+import ./plan { plan_steps }
 import ./proposals { Proposal, proposals }
 import ./quotes { quote, text_in }
+import ./stand_ins { distance }
 import ./writer { write_pattern }
 
-pub fn cut(layout: Layout, dialect: Dialect) -> List<Part> {
+pub data WrittenParts { parts: List<Part>, outcomes: List<Outcome> }
+
+// The ordinary translation is the only part, unless cutting would save something.
+pub fn write_parts(pieces: [Piece], dialect: Dialect) -> WrittenParts {
+  steps = plan_steps(pieces, dialect)
+  planned = steps.flat_map(step => step.outcomes)
+  whole = write_pattern(pieces, dialect)
+  if has_field(written_pieces(whole.outcomes)) and is_as_good(whole.outcomes, planned) {
+    return WrittenParts { parts: [:pattern(whole.pattern)], outcomes: whole.outcomes }
+  }
+
+  WrittenParts { parts: cut(Layout(steps), dialect), outcomes: planned }
+}
+
+// Says whether each piece fared as it does in the plan, or got a nearer stand-in.
+fn is_as_good(outcomes: [Outcome], planned: [Outcome]) -> Bool {
+  require outcomes.size == planned.size
+
+  for at, outcome in outcomes {
+    is_nearer = outcome is :replaced(wanted, written)
+      and planned[at] is :replaced(_, stand_in)
+      and distance(wanted, written) < distance(wanted, stand_in)
+    if outcome != planned[at] and not is_nearer { return false }
+  }
+
+  true
+}
+
+fn cut(layout: Layout, dialect: Dialect) -> List<Part> {
   var backward = List<Part>(), end = layout.pieces.size
   while end > 0 {
     if last_pattern(layout, end, dialect) is some((start, part)) {

@@ -4,6 +4,7 @@ pub module
 
 must only panic explicitly
 
+import ./cutter
 import ./dialect
 import ./fields
 import ./grammar { reading }
@@ -11,6 +12,7 @@ import ./keeping
 import ./losses
 import ./mix_ups
 import ./outcome { Outcome, accounts_for, output_of, written_pieces }
+import ./parts
 import ./reader
 import ./writer
 
@@ -37,6 +39,8 @@ pub type Loss = losses.Loss
 pub type Cause = losses.Cause
 pub type MixUp = mix_ups.MixUp
 
+pub type Part = parts.Part
+
 pub type Translation {
   pub readonly pattern: Text,
   // What the target couldn't express.
@@ -59,9 +63,13 @@ pub fn Translation.warnings(self) -> List<Text> {
     result[@losses.size + @mix_ups.size + i] == "in the new pattern, {mix_up.explanation}"
   }
 
-  @losses.map(loss => loss.text())
-    + @mix_ups.map(mix_up => mix_up.text())
-    + @new_mix_ups.map(mix_up => "in the new pattern, {mix_up.explanation}")
+  in_words(@losses, @mix_ups, @new_mix_ups)
+}
+
+fn in_words(lost: [Loss], old_mix_ups: [MixUp], new_mix_ups: [MixUp]) -> List<Text> {
+  lost.map(loss => loss.text())
+    + old_mix_ups.map(mix_up => mix_up.text())
+    + new_mix_ups.map(mix_up => "in the new pattern, {mix_up.explanation}")
 }
 
 // Rewrites a pattern in another dialect. It only fails if the pattern isn't valid in its own.
@@ -139,6 +147,36 @@ pub fn translate_strict(pattern: Str, from: Dialect, to: Dialect) -> Text
   }
 
   translation.pattern
+}
+
+// The three lists are as in a `Translation`, with all the parts taken as one new pattern.
+pub type TranslationInParts {
+  pub readonly parts: List<Part>,
+  pub readonly losses: List<Loss>,
+  pub readonly mix_ups: List<MixUp>,
+  pub readonly new_mix_ups: List<MixUp>,
+}
+
+// Says whether the parts together read back as the same fields and literals as the old pattern.
+pub fn TranslationInParts.is_exact(self) -> Bool { @losses.is_empty() }
+
+// Every loss, then the old pattern's mix-ups and then the parts', in words.
+pub fn TranslationInParts.warnings(self) -> List<Text> { in_words(@losses, @mix_ups, @new_mix_ups) }
+
+// Rewrites a pattern as parts, to keep the text and the fields that no one pattern could. It fails
+// just as `translate` does.
+pub fn translate_in_parts(pattern: Str, from: Dialect, to: Dialect) -> TranslationInParts
+    fails PatternError {
+  pieces = parse(pattern, from)
+  written = cutter.write_parts(pieces, to)
+  old_mix_ups = mix_ups.find_mix_ups(pieces)
+
+  TranslationInParts {
+    parts: written.parts,
+    losses: losses.find_losses(written.outcomes, to),
+    mix_ups: old_mix_ups,
+    new_mix_ups: mix_ups.find_new_mix_ups(written_pieces(written.outcomes), old_mix_ups),
+  }
 }
 
 // Returns the fields and the literal characters that a pattern stands for.

@@ -405,18 +405,18 @@ test "a table written by hand keeps the same promises" (
 }
 
 // With so few parts, the shorthands of a random table often share fields, and hold one another.
-table Part | layout: Str {
-  hour     | "%H"
-  minute   | "%M"
-  day      | "%d"
-  bare_day | "%-d"
-  colon    | ":"
-  letter   | "T"
+table Fragment | layout: Str {
+  hour         | "%H"
+  minute       | "%M"
+  day          | "%d"
+  bare_day     | "%-d"
+  colon        | ":"
+  letter       | "T"
 }
 
 test "codes with text between them translate exactly into their own table" (
   notation: Notation,
-  layouts: List<(Part, List<Part>)>,
+  layouts: List<(Fragment, List<Fragment>)>,
 ) {
   var codes = List<Code>()
   for i, (first, more) in layouts {
