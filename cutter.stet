@@ -47,6 +47,9 @@ fn cut(layout: Layout, dialect: Dialect) -> List<Part> {
     if last_pattern(layout, end, dialect) is some((start, part)) {
       backward.push(part)
       end = start
+
+      // The clip made this cut, so the text before it may yet fit in the pattern before that.
+      if part is :clipped(_, _) { continue }
     }
 
     start = layout.stretch_start(end)
@@ -66,19 +69,23 @@ fn last_pattern(layout: Layout, end: Size, dialect: Dialect) -> (Size, Part)? {
   if layout.stretch_start(end) == 0 { return none }
 
   var draft = Draft.new()
-  var start = try extend(layout, end, dialect, edit draft)
-  while start > 0 {
-    start = extend(layout, start, dialect, edit draft) else break
+  var front = try extend(layout, end, dialect, edit draft)
+  while front.at > 0 and front.clip == 0 {
+    front = extend(layout, front.at, dialect, edit draft) else break
   }
 
-  (start, :pattern(Text.from_chars(draft.chars())))
+  pattern = Text.from_chars(draft.chars())
+  (front.at, if front.clip == 0 { :pattern(pattern) } else { :clipped(pattern, front.clip) })
 }
 
-// Writes the stretch before `end` and the code before that, and returns where they start. If they
-// don't both fit, it leaves the draft as it was.
-fn extend(layout: Layout, end: Size, dialect: Dialect, edit draft: Draft) -> Size? {
+// Where a draft starts in the layout, and how much text was added before that.
+data Front { at: Size, clip: Size = 0 }
+
+// Writes the stretch before `end` and the code before that. If they don't both fit, it leaves the
+// draft as it was.
+fn extend(layout: Layout, end: Size, dialect: Dialect, edit draft: Draft) -> Front? {
   size = draft.chars().size
-  if write_to_field(layout, end, dialect, edit draft) is some(start) { return start }
+  if write_to_field(layout, end, dialect, edit draft) is some(front) { return front }
   draft.keep_last(size)
 
   // In a table written by hand, text may only fit if all of it is in one pair of quotes.
@@ -86,7 +93,7 @@ fn extend(layout: Layout, end: Size, dialect: Dialect, edit draft: Draft) -> Siz
   code_end = layout.stretch_start(end)
   stretch = layout.pieces[code_end..end]
   if draft.try_prepend(quote(text_in(stretch), quoting), stretch, dialect) {
-    if write_to_field(layout, code_end, dialect, edit draft) is some(start) { return start }
+    if write_to_field(layout, code_end, dialect, edit draft) is some(front) { return front }
     draft.keep_last(size)
   }
 
@@ -94,25 +101,46 @@ fn extend(layout: Layout, end: Size, dialect: Dialect, edit draft: Draft) -> Siz
 }
 
 // Writes tokens until one has a field, or the layout's start is reached.
-fn write_to_field(layout: Layout, end: Size, dialect: Dialect, edit draft: Draft) -> Size? {
+fn write_to_field(layout: Layout, end: Size, dialect: Dialect, edit draft: Draft) -> Front? {
   code_end = layout.stretch_start(end)
-  var start = end
-  while start > 0 and start >= code_end {
-    start = try write_token(layout, start, dialect, edit draft)
-  }
 
-  start
+  // Quotes would reach across a field that has to be clipped, taking it for one that's dropped.
+  first = if layout.clipped_before(code_end) is none { 0 } else { code_end }
+  var at = end
+  while at > code_end { at = try write_token(layout, first, at, dialect, edit draft) }
+  if at == 0 or at < code_end { return Front { at } }
+
+  if write_token(layout, 0, at, dialect, edit draft) is some(start) { return Front { at: start } }
+  write_clipped(layout, at, dialect, edit draft)
 }
 
-// Writes one token for just the pieces before `end`, and returns where they start.
-fn write_token(layout: Layout, end: Size, dialect: Dialect, edit draft: Draft) -> Size? {
-  for way in proposals(layout.pieces[..end], dialect) {
+// Writes one token for the last of the pieces in `first..end`, and returns where it starts.
+fn write_token(
+  layout: Layout,
+  first: Size,
+  end: Size,
+  dialect: Dialect,
+  edit draft: Draft,
+) -> Size? {
+  for way in proposals(layout.pieces[first..end], dialect) {
     start = end - way.outcomes.size
     if not layout.can_cut(start) or splits_stretch(way, layout, end, dialect) { continue }
     if draft.try_prepend(way.spelling, layout.pieces[start..end], dialect) { return start }
   }
 
   none
+}
+
+fn write_clipped(layout: Layout, end: Size, dialect: Dialect, edit draft: Draft) -> Front? {
+  form = try layout.clipped_before(end)
+  if form.must_end_part() and not draft.chars().is_empty() { return none }
+
+  code = form.code
+  if not draft.try_prepend(code.spelling.char_list(), form.added + code.pieces, dialect) {
+    return none
+  }
+
+  Front { at: end - code.pieces.size, clip: form.added.size }
 }
 
 // Says whether a shorthand that no field needs would take the end of a stretch that has to be cut.

@@ -54,3 +54,30 @@ test "a stretch stays if it only fits in one pair of quotes" {
   expect cut_up("%d--", Dialect(:repeated_letter(:brackets), [day])) == "[d[--]]"
   expect cut_up("%da++", Dialect(:repeated_letter(:apostrophes), [day], ["++"])) == "[d'a++']"
 }
+
+test "a clip uses the table's first code, and counts characters" {
+  target = table_of("Z=年é%z|O=+%z|S=%S")
+  expect cut_up("%S%z-%S", target) == "[S]2[Z-S]"
+  expect cut_up("%Sé%z", target) == "[Sé]2[Z]"
+  expect cut_up("%S+%z", target) == "[SO]"
+}
+
+test "text is quoted as usual on each side of a clip" {
+  expect cut_up("%S at %3N.jpg", table_of("S=%S|F=.%3N")) == "[S 'at' ]1[F.'jpg']"
+}
+
+test "a shorthand is clipped if only the text at its front is missing" {
+  target = table_of("Z=(%Z)|T=T%H:%M")
+  expect cut_up("%Z) %H:%M", target) == "1[Z ]1[T]"
+  expect cut_up("(%Z", target) == "<(>"
+  expect cut_up("%Z)", table_of("A=(%Z|B=%Z)")) == "[B]"
+}
+
+test "where two shorthands need the same text, the second is clipped" {
+  expect cut_up("%S.%3N", table_of("S=%S.|F=.%3N")) == "[S]1[F]"
+}
+
+test "a dropped field doesn't part a fraction from its separator" {
+  expect cut_up("%S,%U%3N", go) == "[05,000]"
+  expect cut_up("v2,%U%3N", go) == "<v2>[,000]"
+}

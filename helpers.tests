@@ -17,12 +17,13 @@ pub fn table_of(rows: Str, notation: Notation = :repeated_letter(:apostrophes)) 
   Dialect(notation, codes)
 }
 
-// Shows parts as <text> and [pattern].
+// Shows parts as <text> and [pattern], with a clipped pattern's count before it.
 pub fn shown(parts: [Part]) -> Text {
   parts
     .map(part => match part {
       :text(text) => "<{text}>"
       :pattern(pattern) => "[{pattern}]"
+      :clipped(pattern, count) => "{count}[{pattern}]"
     })
     .join("")
 }

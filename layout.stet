@@ -1,7 +1,7 @@
 // The pieces that a plan writes, and where they may be cut.
 
-import ./dialect { Code }
 import ./fields { Piece }
+import ./forms { Form }
 import ./outcome { written_pieces }
 import ./plan { Step }
 
@@ -11,7 +11,7 @@ pub data Layout { pieces: List<Piece>, roles: List<Role> } where roles.size == p
 pub type Role =
   | in_stretch          // It's text that no field needs.
   | in_shorthand        // It shares a code with the next piece.
-  | ends(Frozen<Code>)  // It's the last piece of the code that the plan found for it.
+  | ends(Frozen<Form>)  // It's the last piece of the code that the plan found for it.
 
 pub fn Layout.new(steps: [Step]) -> Layout {
   var pieces = List<Piece>(), roles = List<Role>()
@@ -19,7 +19,7 @@ pub fn Layout.new(steps: [Step]) -> Layout {
     written = written_pieces(step.outcomes)
     if written.is_empty() { continue }
     roles.grow_by(written.size - 1, :in_shorthand)
-    roles.push(if step.code is some(code) { :ends(code) } else { :in_stretch })
+    roles.push(if step.form is some(form) { :ends(form) } else { :in_stretch })
     pieces.append(written)
   }
 
@@ -27,6 +27,11 @@ pub fn Layout.new(steps: [Step]) -> Layout {
 }
 
 pub fn Layout.can_cut(self, at: Size) -> Bool { @roles.get(at - 1) is not some(:in_shorthand) }
+
+// Returns the code that ends at `end`, if it has to be clipped.
+pub fn Layout.clipped_before(self, end: Size) -> Frozen<Form>? {
+  if @roles.get(end - 1) is some(:ends(form)) and form.is_clipped() { form } else { none }
+}
 
 // Returns where the text that comes just before `end` begins, which is `end` if there's none.
 pub fn Layout.stretch_start(self, end: Size) -> Size {

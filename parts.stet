@@ -4,3 +4,5 @@
 pub type Part =
   | text(Text)     // Print it as it is. It's never empty, or next to other text.
   | pattern(Text)  // A pattern for the target, which has at least one field.
+  // The same, but remove up to this many characters from the front of what it prints.
+  | clipped(Text, Size)

@@ -1,4 +1,4 @@
-import ./datepattern { Dialect, PatternError, translate, translate_in_parts }
+import ./datepattern { Code, Dialect, PatternError, parse, translate, translate_in_parts }
 import ./dialects { glibc, gnu_date, go, java, posix, python }
 import ./helpers { shown, table_of }
 
@@ -33,6 +33,31 @@ test "a pattern that loses nothing that parts would save is one part" {
 test "a cut keeps a field as it is" {
   expect cleanly("%b_%-d", python, go) == "[Jan]<_>[2]"
   expect cleanly("%b %e%H:%M", python, java) == "[MMM ppd][HH:mm]"
+}
+
+test "a fraction without its separator begins a clipped pattern" {
+  expect cleanly("%H%M%S_%f.jpg", python, go) == "[150405_]1[.000000.jpg]"
+  expect cleanly("%S%f7", python, go) == "[05]1[.000000]<7>"
+  expect cleanly("img_%f", python, go) == "<img_>1[.000000]"
+  expect cleanly("v2,%f", python, go) == "<v2>[,000000]"
+  expect cleanly("%f%f%S", python, go) == "1[.000000]1[.000000][05]"
+}
+
+test "a stand-in is clipped too, if none has a code of its own" {
+  from = Dialect(:percent_code, [Code("%f", :fraction, :places(12))])
+  expect roughly("_%f", from, go)[0] == "<_>1[.000000000]"
+  expect roughly("_%f", from, table_of("F=.%N|S=%3N"))[0] == "[_S]"
+  expect cleanly("_%N", gnu_date, table_of("S=%3N|F=.%N")) == "<_>1[F]"
+}
+
+test "nothing follows a clipped fraction that may print nothing" {
+  from = Dialect(:percent_code, posix.codes + [Code("%f", :fraction, :trimmed_places(3))])
+  expect cleanly("%S%f.jpg", from, go) == "[05]1[.999]<.jpg>"
+  expect cleanly("%S%f%z", from, go) == "[05]1[.999][-0700]"
+  expect cleanly("v2 %S.%f.jpg", from, go) == "<v2 >[05.999.jpg]"
+
+  to = Dialect(:percent_code, [Code { spelling: "%f", pieces: parse(".%fZ", from) }])
+  expect roughly("%fZ", from, to)[0] == "<Z>"
 }
 
 const no_week = "left out the week number counted from the first Sunday (zero-padded to 2), "

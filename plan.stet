@@ -2,16 +2,17 @@
 //
 // A cut can keep any two codes apart, so nothing here depends on how they're spelled.
 
-import ./dialect { Code, Dialect }
-import ./fields { Piece, has_field }
+import ./dialect { Dialect }
+import ./fields { Piece }
+import ./forms { Form, forms_of }
 import ./outcome { Outcome }
 import ./proposals { Proposal, has_own_code, propose_code, text_only }
 import ./stand_ins { Distance }
 
-// The pieces that one code writes. With no code, it's a character of text or a dropped field.
-pub data Step { outcomes: List<Outcome>, code: Frozen<Code>? }
+// The pieces that one code writes. With no form, it's a character of text or a dropped field.
+pub data Step { outcomes: List<Outcome>, form: Frozen<Form>? }
 
-// Returns the steps that lose the least. A shorthand is only among them if a field needs it.
+// Returns the steps that lose the least. They only have a shorthand or a clip if a field needs it.
 pub fn plan_steps(pieces: [Piece], dialect: Dialect) -> List<Step> {
   var choices = choose_steps(pieces, dialect), backward = List<Step>()
   while choices.pop() is some(choice) {
@@ -26,12 +27,13 @@ pub fn plan_steps(pieces: [Piece], dialect: Dialect) -> List<Step> {
 // The last step of a plan for the pattern's first pieces.
 data Choice { step: Step, rank: Rank }
 
-// Lower is better, and each field only breaks a tie in those above it.
+// Lower is better, and each field only breaks a tie in those above it. The table's order is last.
 data Rank {
   harm: Int,  // This counts the whole plan.
   // These two choose the stand-in that a field would get alone.
   stands_in_by_shorthand: Bool,
   distance: Distance,
+  clips: Int,  // This counts the whole plan.
   // These two choose between shorthands as the ordinary translation does.
   minus_fields_saved: Int,
   size: Size,
@@ -42,10 +44,10 @@ Rank is Ordered
 // Makes a choice for the first piece, the first two, and so on. Shorthands can overlap, so taking
 // whichever saves the most at one place could lose more at another.
 fn choose_steps(pieces: [Piece], dialect: Dialect) -> List<Choice> {
-  codes = dialect.codes.filter(code => has_field(code.pieces)).map(code => Frozen.of(code))
+  offered = forms_of(dialect)
   var choices = List<Choice>()
   for at in 0..pieces.size {
-    choices.push(choose_last(pieces[..at + 1], choices, codes, dialect))
+    choices.push(choose_last(pieces[..at + 1], choices, offered, dialect))
   }
 
   choices
@@ -54,7 +56,7 @@ fn choose_steps(pieces: [Piece], dialect: Dialect) -> List<Choice> {
 fn choose_last(
   pieces: [Piece],
   earlier: [Choice],
-  codes: [Frozen<Code>],
+  offered: [Frozen<Form>],
   dialect: Dialect,
 ) -> Choice {
   require pieces.size == earlier.size + 1
@@ -66,10 +68,10 @@ fn choose_last(
     choices.push(ranked(without_code, none, earlier, dialect))
   }
 
-  for code in codes {
-    way = propose_code(code.value, pieces) else continue
+  for form in offered {
+    way = propose_code(form.code, pieces) else continue
     if must_keep and way.harm() > 0 { continue }
-    choices.push(ranked(way, code, earlier, dialect))
+    choices.push(ranked(way, form, earlier, dialect))
   }
 
   choices.min_by(choice => choice.rank) else never
@@ -77,19 +79,21 @@ fn choose_last(
 
 fn ranked(
   take way: Proposal,
-  take code: Frozen<Code>?,
+  take form: Frozen<Form>?,
   earlier: [Choice],
   dialect: Dialect,
 ) -> Choice {
   size = way.outcomes.size
   before = earlier.get(earlier.size - size)?.rank  // This is none for the pattern's first step.
+  is_clipped = form is some(used) and used.is_clipped()
   rank = Rank {
     harm: (before?.harm else 0) + way.harm(),
-    stands_in_by_shorthand: size > 1 and way.harm() > 0,
+    stands_in_by_shorthand: (size > 1 or is_clipped) and way.harm() > 0,
     distance: way.distance(),
-    minus_fields_saved: -way.fields_saved(dialect),
+    clips: (before?.clips else 0) + if is_clipped { 1 } else { 0 },
+    minus_fields_saved: if is_clipped { 0 } else { -way.fields_saved(dialect) },
     size,
   }
 
-  Choice { step: Step { outcomes: way.outcomes, code }, rank }
+  Choice { step: Step { outcomes: way.outcomes, form }, rank }
 }

@@ -7,8 +7,8 @@ import ./tables/strftime { gnu_date, posix }
 fn planned(pattern: Str, dialect: Dialect) -> Text {
   steps = plan_steps(read_pattern(pattern, gnu_date), dialect)
   steps
-    .map(step => match (step.code, step.outcomes[0]) {
-      (some(code), _) => "{code.spelling}"
+    .map(step => match (step.form, step.outcomes[0]) {
+      (some(form), _) => "{form.code.spelling}"
       (none, :kept(:literal(c))) => "{c}"
       else => "?"
     })
