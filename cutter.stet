@@ -7,8 +7,8 @@ import ./fields { Piece, has_field }
 import ./layout { Layout }
 import ./outcome { Outcome, written_pieces }
 import ./parts { Part }
-import ./plan { plan_steps }
-import ./proposals { Proposal, proposals }
+import ./plan { must_keep, plan_steps }
+import ./proposals { Proposal, harm_of, proposals }
 import ./quotes { quote, text_in }
 import ./stand_ins { distance }
 import ./writer { write_pattern }
@@ -20,25 +20,30 @@ pub fn write_parts(pieces: [Piece], dialect: Dialect) -> WrittenParts {
   steps = plan_steps(pieces, dialect)
   planned = steps.flat_map(step => step.outcomes)
   whole = write_pattern(pieces, dialect)
-  if has_field(written_pieces(whole.outcomes)) and is_as_good(whole.outcomes, planned) {
+  if has_field(written_pieces(whole.outcomes)) and is_as_good(whole.outcomes, planned, dialect) {
     return WrittenParts { parts: [:pattern(whole.pattern)], outcomes: whole.outcomes }
   }
 
   WrittenParts { parts: cut(Layout(steps), dialect), outcomes: planned }
 }
 
-// Says whether each piece fared as it does in the plan, or got a nearer stand-in.
-fn is_as_good(outcomes: [Outcome], planned: [Outcome]) -> Bool {
+// Where shorthands overlap, the plan may only trade one lost field for another, which saves
+// nothing.
+fn is_as_good(outcomes: [Outcome], planned: [Outcome], dialect: Dialect) -> Bool {
   require outcomes.size == planned.size
 
   for at, outcome in outcomes {
-    is_nearer = outcome is :replaced(wanted, written)
-      and planned[at] is :replaced(_, stand_in)
-      and distance(wanted, written) < distance(wanted, stand_in)
-    if outcome != planned[at] and not is_nearer { return false }
+    if outcome is not :kept(_) and must_keep(outcome.wanted(), dialect) { return false }
+    if has_worse_stand_in(outcome, planned[at]) { return false }
   }
 
-  true
+  outcomes.sum(harm_of) <= planned.sum(harm_of)
+}
+
+// Only a nearer stand-in is as good as the one that was planned.
+fn has_worse_stand_in(outcome: Outcome, planned: Outcome) -> Bool {
+  (:replaced(wanted, written), :replaced(_, stand_in)) = (outcome, planned) else return false
+  written != stand_in and distance(wanted, written) >= distance(wanted, stand_in)
 }
 
 fn cut(layout: Layout, dialect: Dialect) -> List<Part> {

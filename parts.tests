@@ -1,6 +1,10 @@
-import ./datepattern { Code, Dialect, PatternError, parse, translate, translate_in_parts }
-import ./dialects { glibc, gnu_date, go, java, posix, python }
+import ./datepattern {
+  Code, Dialect, Notation, PatternError, Piece, parse, translate, translate_in_parts,
+}
+import ./dialects { glibc, gnu_date, go, java, posix, python, unicode }
 import ./helpers { shown, table_of }
+import ./fields { literals }
+import ./writer { write_pattern }
 
 // The parts of a translation that has to be exact, with no warning.
 fn cleanly(pattern: Str, from: Dialect, to: Dialect) -> Text {
@@ -28,6 +32,12 @@ test "a pattern that loses nothing that parts would save is one part" {
   expect cleanly("backup_v2_%Y%m%d", python, java) == "['backup_v'2_yyyyMMdd]"
   expect roughly("%U at %k", python, go)
     == ["[ at 15]"] + translate("%U at %k", python, go).warnings()
+}
+
+test "a pattern isn't cut just to trade one lost field for another" {
+  to = table_of("a=%H%d|.a=%d-%H")
+  expect translate("%H%d-%H%H%d", posix, to).pattern == "a-a"
+  expect roughly("%H%d-%H%H%d", posix, to)[0] == "[a-a]"
 }
 
 test "a cut keeps a field as it is" {
@@ -118,4 +128,117 @@ test "a pattern that its own dialect refuses has no parts" {
   }
 
   expect error.text() == `"%Q" at character 3 isn't in the dialect's table`
+}
+
+test "a long pattern takes time in proportion to its size" {
+  (unit, count) = each(("%d1", 10_001), ("a1", 1), ("%d at ", 2), ("%f", 5_001), ("a%U", 1))
+  expect translate_in_parts("1" + unit.repeat(5_000), python, go).parts.size == count
+}
+
+fn read_back(part: Part, dialect: Dialect) -> List<Piece> {
+  match part {
+    :text(text) => literals(text)
+    :pattern(pattern) => parse(pattern, dialect)
+    :clipped(pattern, count) => {
+      pieces = parse(pattern, dialect)
+      expect count > 0 and pieces.find_where(piece => piece is :field(_)) == count
+      pieces[count..]
+    }
+  }
+}
+
+// Checks what holds for any two tables.
+fn expect_promises(pattern: Str, from: Dialect, to: Dialect) {
+  translation = translate_in_parts(pattern, from, to)
+  for at, part in translation.parts {
+    if part is :text(text) {
+      expect text != "" and translation.parts.get(at + 1) is not some(:text(_))
+    } else {
+      expect read_back(part, to).any(piece => piece is :field(_))
+    }
+  }
+
+  before = parse(pattern, from)
+  after = translation.parts.flat_map(part => read_back(part, to))
+  expect translation.is_exact() == (after == before)
+  expect after.filter(piece => piece is :literal(_)) == before.filter(piece => piece is :literal(_))
+  for loss in translation.losses {
+    expect loss is :dropped_field(lost, _) | :replaced_field(lost, _, _)
+      and not to.codes.any(code => code.pieces == [:field(lost)])
+  }
+
+  ordinary = translate(pattern, from, to)
+  expect translation.is_exact() or not ordinary.is_exact()
+  if ordinary.losses == translation.losses and after.any(piece => piece is :field(_)) {
+    expect translation.parts == [:pattern(ordinary.pattern)]
+  }
+}
+
+// These often run into one another in Go or Java, or are missing there.
+const colliding: List<Text> =
+  "%Y %m %-m %b %^b %-d %e %k %H %-S %3N %z %U %p . , _ - 0 1 7 a J ' \u{0}".split(' ')
+    .map(w => "{w}")
+
+test "in the included tables, each field fares as it would alone, and each cut is needed" (
+  picks: List<u8>,
+) {
+  to = each(go, java, unicode, posix)
+  from = Dialect(:percent_code, gnu_date.codes)
+  words = picks.map(n => colliding[Int(n) % colliding.size])
+  expect_promises(words.join(""), from, to)
+
+  translation = translate_in_parts(words.join(""), from, to)
+  expect translation.losses == words.flat_map(word => translate_in_parts(word, from, to).losses)
+
+  // No one pattern says as much as two that touch, or as some text and the patterns around it.
+  all = translation.parts
+  for at, part in all {
+    end = if all.get(at + 1) is some(:pattern(_)) { at + 2 } else { at + 1 }
+    start = if part is :text(_) and at > 0 { at - 1 } else { at }
+    if end - start == 1 { continue }
+    joined = all[start..end].flat_map(each_part => match each_part {
+      :text(text) => literals(text)
+      :pattern(pattern) | :clipped(pattern, _) => parse(pattern, to)
+    })
+
+    expect parse(write_pattern(joined, to).pattern, to) != joined
+  }
+}
+
+// With so few of each, a random table's spellings and shorthands often overlap.
+table Atom | spelling: Str | layout: Str {
+  hour     | "a"           | "%H"
+  bare_day | "b"           | "%-d"
+  day      | "1"           | "%d"
+  dot      | "."           | "."
+  letter   | "a"           | "a"
+  quote    | "b"           | "'"
+}
+
+data Word { first: Atom, second: Atom?, third: Atom? }
+
+fn Word.atoms(self) -> List<Atom> { [@first] + [@second, @third].filter_map(atom => atom) }
+fn Word.spelling(self) -> Text { @atoms().map(atom => "{atom.spelling}").join("") }
+fn Word.layout(self) -> Text { @atoms().map(atom => "{atom.layout}").join("") }
+
+data Row { spelling: Word, meaning: Word, not_before: Atom? }
+
+test "parts keep their promises in a table written by hand" (
+  notation: Notation,
+  rows: List<Row>,
+  reserved: Word?,
+  picks: List<(u8, Word)>,
+) {
+  prefix = if notation is :percent_code { "%" } else { "" }
+  var codes = List<Code>()
+  for row in rows {
+    spelling = prefix + row.spelling.spelling()
+    if codes.any(code => code.spelling == spelling) { continue }
+    code = Code { spelling, pieces: parse(row.meaning.layout(), gnu_date) }
+    codes.push(code.unless_before(row.not_before?.layout else ""))
+  }
+
+  to = Dialect(notation, codes, if reserved is some(word) { [word.spelling()] } else { [] })
+  words = picks.map(((n, other)) => (rows.get(Int(n) % 8)?.meaning else other).layout())
+  expect_promises(words.join(""), gnu_date, to)
 }

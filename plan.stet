@@ -24,6 +24,12 @@ pub fn plan_steps(pieces: [Piece], dialect: Dialect) -> List<Step> {
   backward
 }
 
+// Parts keep all text, and each field that has a code of its own.
+pub fn must_keep(piece: Piece, dialect: Dialect) -> Bool {
+  :field(wanted) = piece else return true
+  has_own_code(wanted, dialect)
+}
+
 // The last step of a plan for the pattern's first pieces.
 data Choice { step: Step, rank: Rank }
 
@@ -61,17 +67,16 @@ fn choose_last(
 ) -> Choice {
   require pieces.size == earlier.size + 1
 
-  must_keep = pieces[earlier.size] is :field(last) and has_own_code(last, dialect)
+  is_required = must_keep(pieces[earlier.size], dialect)
   var choices = List<Choice>()
-  if not must_keep {
-    without_code = Proposal { spelling: [], outcomes: text_only(pieces[earlier.size..]) }
+  without_code = Proposal { spelling: [], outcomes: text_only(pieces[earlier.size..]) }
+  if not is_required or without_code.harm() == 0 {
     choices.push(ranked(without_code, none, earlier, dialect))
   }
 
   for form in offered {
     way = propose_code(form.code, pieces) else continue
-    if must_keep and way.harm() > 0 { continue }
-    choices.push(ranked(way, form, earlier, dialect))
+    if not is_required or way.harm() == 0 { choices.push(ranked(way, form, earlier, dialect)) }
   }
 
   choices.min_by(choice => choice.rank) else never

@@ -123,13 +123,15 @@ pub fn has_own_code(field: Field, dialect: Dialect) -> Bool {
 
 const harm_of_dropping = 2
 
-pub fn Proposal.harm(self) -> Int {
-  match @outcomes.last() {
-    some(:dropped(_)) => harm_of_dropping
-    some(:replaced(_, _)) => 1
-    else => 0
+pub fn harm_of(outcome: Outcome) -> Int {
+  match outcome {
+    :kept(_) => 0
+    :replaced(_, _) => 1
+    :dropped(_) => harm_of_dropping
   }
 }
+
+pub fn Proposal.harm(self) -> Int { @outcomes.last().map(harm_of) else 0 }
 
 fn harm_to_previous(next: Proposal, pieces: [Piece], dialect: Dialect) -> Int {
   require next.outcomes.size <= pieces.size
