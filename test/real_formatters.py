@@ -81,6 +81,16 @@ def go(folder):
     return program(f"{folder}/go")
 
 
+def format_in_parts(formatter, translations, *moment):
+    """Formats and joins each list of parts, as README.md tells a caller to."""
+    def pattern_and_count(part):
+        return part.get("clipped") or (part["pattern"], 0)
+
+    patterns = [pattern_and_count(part)[0] for parts in translations for part in parts if "text" not in part]
+    printed = iter(formatter(patterns, *moment))
+    return ["".join(part.get("text") or next(printed)[pattern_and_count(part)[1]:] for part in parts) for parts in translations]
+
+
 def main(folder):
     run("stet", "build", f"{HERE}/cases.stet", "-o", f"{folder}/cases")
     formatters = {
@@ -96,8 +106,10 @@ def main(folder):
         batch = json.loads(line)
         if not formatters[batch["dialect"]]:
             continue
-        printed = formatters[batch["dialect"]](batch["patterns"], batch["zone_id"], batch["seconds"], batch["nanoseconds"])
-        rows = list(zip(batch["patterns"], batch["expected"], printed, strict=True))
+        formatter, moment = formatters[batch["dialect"]], (batch["zone_id"], batch["seconds"], batch["nanoseconds"])
+        rows = list(zip(batch["patterns"], batch["expected"], formatter(batch["patterns"], *moment), strict=True))
+        in_parts, joined = zip(*batch["in_parts"])
+        rows += zip(map(str, in_parts), joined, format_in_parts(formatter, in_parts, *moment), strict=True)
         differing = [row for row in rows if row[1] != row[2]]
         for pattern, expected, actual in sorted(set(differing), key=lambda row: len(row[0]))[:8]:
             print(f"{batch['dialect']}: {pattern!r} printed {actual!r}, and not {expected!r}")

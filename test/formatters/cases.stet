@@ -1,5 +1,5 @@
 // Prints, as lines of JSON, patterns and what each dialect's real formatter should make of them.
-import datepattern { Code, Dialect, Quoting, parse, translate }
+import datepattern { Code, Dialect, Part, Piece, Quoting, parse, translate, translate_in_parts }
 import json { Json }
 import random
 import datepattern/dialects
@@ -13,6 +13,7 @@ data Batch {
   code_count: Int,  // The first patterns are the table's codes, each by itself.
   patterns: List<Text>,
   expected: List<Text>,
+  in_parts: List<(List<Part>, Text)>,  // Each list of parts has what it should print when joined.
 }
 
 Batch is Json
@@ -95,6 +96,7 @@ fn main() {
     // are the source's.
     var cases =
       valid_patterns(target, edit rng, 10_000).map(pattern => (pattern, parse(pattern, target)))
+    var in_parts = List<(List<Part>, List<Piece>)>()
     for (_, source) in tables {
       for pattern in valid_patterns(source, edit rng, 2_000) + each_character(source) {
         translation = translate(pattern, source, target)
@@ -105,6 +107,10 @@ fn main() {
         }
 
         cases.push((translation.pattern, pieces))
+        if translation.is_exact() { continue }
+
+        cut = translate_in_parts(pattern, source, target)
+        if cut.is_exact() { in_parts.push((cut.parts, parse(pattern, source))) }
       }
     }
 
@@ -117,6 +123,7 @@ fn main() {
         code_count: target.codes.size,
         patterns: cases.map(((pattern, _)) => pattern),
         expected: cases.map(((_, pieces)) => sample.print(pieces)),
+        in_parts: in_parts.map(((parts, pieces)) => (parts, sample.print(pieces))),
       }))
     }
   }
