@@ -1,6 +1,6 @@
 // A program that uses the package. It keeps its date layouts as strftime patterns, and needs them
 // for a Java service, a Go service and a page that uses Day.js. Give it patterns to try your own.
-import datepattern { Code, Dialect, translate }
+import datepattern { Code, Dialect, Part, translate, translate_in_parts }
 import datepattern/dialects
 
 // A table that's written by hand needs only the codes that you use.
@@ -27,9 +27,27 @@ fn main() {
     Console.print(pattern)
     for (name, target) in targets {
       translation = translate(pattern, dialects.glibc, target)
-      mark = if translation.is_exact() { "exact" } else { "lossy" }
-      Console.print("  {name.pad_end(6)}  {mark}  {translation.pattern}")
-      for warning in translation.warnings() { Console.print("    warning: {warning}") }
+      show(name, translation.is_exact(), translation.pattern, translation.warnings())
+      if translation.is_exact() { continue }
+
+      cut = translate_in_parts(pattern, dialects.glibc, target)
+      if cut.losses != translation.losses {
+        show(name, cut.is_exact(), "in parts: {cut.parts.map(describe).join(", ")}", cut.warnings())
+      }
     }
+  }
+}
+
+fn show(name: Str, is_exact: Bool, translated: Str, warnings: [Text]) {
+  mark = if is_exact { "exact" } else { "lossy" }
+  Console.print("  {name.pad_end(6)}  {mark}  {translated}")
+  for warning in warnings { Console.print("    warning: {warning}") }
+}
+
+fn describe(part: Part) -> Text {
+  match part {
+    :text(text) => "text \"{text}\""
+    :pattern(pattern) => "pattern \"{pattern}\""
+    :clipped(pattern, count) => "pattern \"{pattern}\" clipped by {count}"
   }
 }
