@@ -87,6 +87,10 @@ pub fn literals(text: Str) -> List<Piece> { text.char_list().map(c => :literal(c
 
 pub fn has_field(pieces: [Piece]) -> Bool { pieces.any(piece => piece is :field(_)) }
 
+pub spec fn is_only_text(pieces: [Piece]) -> Bool {
+  every piece in pieces { piece is :literal(_) }
+}
+
 pub Field is Shown {
   fn text(self) -> Text {
     detail = describe(@style) else return "the {@meaning.description}"

@@ -56,6 +56,17 @@ pub spec fn has_code(piece: Piece, dialect: Dialect) -> Bool {
   any code in dialect.codes { code.pieces == [piece] }
 }
 
+// Parts have to keep all text, and each field that has a code of its own.
+pub spec fn keeps_all_it_can(outcomes: [Outcome], target: Dialect) -> Bool {
+  every outcome in outcomes {
+    match outcome {
+      :kept(_) => true
+      :dropped(:literal(_)) => false
+      :dropped(:field(wanted)) | :replaced(wanted, _) => not has_code(:field(wanted), target)
+    }
+  }
+}
+
 // Says whether these pieces can end as they do, whichever code comes next.
 pub spec fn leaves_room(before: [Piece], dialect: Dialect) -> Bool {
   before.size == 0 or (before[before.size - 1] is :literal(c) and can_protect(c, dialect))
@@ -107,7 +118,7 @@ pub proof fn set_off_code_reads_back(code: Code, rest: [Char], after: [Piece], d
   code_reads_back(code, rest, dialect)
 }
 
-proof fn code_reads_back(code: Code, rest: [Char], dialect: Dialect) {
+pub proof fn code_reads_back(code: Code, rest: [Char], dialect: Dialect) {
   require dialect.codes.has(code), rest.size == 0 or not runs_into(code, rest[0], dialect)
   claim reads_as(spelled(code.spelling), rest, code.pieces, dialect)
 

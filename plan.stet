@@ -4,20 +4,43 @@
 
 import ./dialect { Dialect }
 import ./fields { Piece }
-import ./forms { Form, forms_of }
-import ./outcome { Outcome }
+import ./forms { Form, are_forms_of, forms_of, is_form_of }
+import ./keeping { keeps_all_it_can }
+import ./outcome { Outcome, accounts_for, accounts_for_end, output_of }
 import ./proposals { Proposal, has_own_code, propose_code, text_only }
 import ./stand_ins { Distance }
 
 // The pieces that one code writes. With no form, it's a character of text or a dropped field.
 pub data Step { outcomes: List<Outcome>, form: Frozen<Form>? }
 
+// The step's code stands for just what its outcomes say is written.
+pub spec fn can_write(step: Step, dialect: Dialect) -> Bool {
+  form = step.form else return step.outcomes is [:kept(:literal(_)) | :dropped(_)]
+  is_form_of(form.value, dialect) and form.code.pieces == output_of(step.outcomes)
+}
+
+pub spec fn outcomes_of(steps: [Step]) -> [Outcome] { steps.flat_map(step => step.outcomes) }
+
 // Returns the steps that lose the least. They only have a shorthand or a clip if a field needs it.
 pub fn plan_steps(pieces: [Piece], dialect: Dialect) -> List<Step> {
+  claim accounts_for(outcomes_of(result), pieces)
+  claim keeps_all_it_can(outcomes_of(result), dialect)
+  claim every step in result { can_write(step, dialect) }
+
   var choices = choose_steps(pieces, dialect), backward = List<Step>()
   while choices.pop() is some(choice) {
+    decreases choices.size
+    invariant are_choices_for(choices, pieces, dialect)
+    invariant accounts_for(outcomes_of(backward.reversed()), pieces[choices.size..])
+    invariant keeps_all_it_can(outcomes_of(backward.reversed()), dialect)
+    invariant every step in backward { can_write(step, dialect) }
+
+    spec later = backward.reversed()
+    spec added = choice.step
     choices.truncate(choices.size + 1 - choice.step.outcomes.size)
     backward.push(choice.step)
+    prove backward.reversed() == [added] + later
+    prove outcomes_of(backward.reversed()) == added.outcomes + outcomes_of(later)
   }
 
   backward.reverse()
@@ -47,12 +70,37 @@ data Rank {
 
 Rank is Ordered
 
+spec fn are_choices_for(choices: [Choice], pieces: [Piece], dialect: Dialect) -> Bool {
+  choices.size <= pieces.size
+    and every at, choice in choices { is_last_step(choice.step, pieces[..at + 1], dialect) }
+}
+
+spec fn is_last_step(step: Step, pieces: [Piece], dialect: Dialect) -> Bool {
+  accounts_for_end(step.outcomes, pieces)
+    and keeps_all_it_can(step.outcomes, dialect)
+    and can_write(step, dialect)
+}
+
+// The totals grow with the count of pieces, so they can't overflow.
+spec fn is_in_range(rank: Rank, count: Int) -> Bool {
+  0 <= rank.harm <= 2 * count and 0 <= rank.clips <= count
+}
+
+spec fn are_in_range(choices: [Choice]) -> Bool {
+  every at, choice in choices { is_in_range(choice.rank, at + 1) }
+}
+
 // Makes a choice for the first piece, the first two, and so on. Shorthands can overlap, so taking
 // whichever saves the most at one place could lose more at another.
 fn choose_steps(pieces: [Piece], dialect: Dialect) -> List<Choice> {
+  claim result.size == pieces.size and are_choices_for(result, pieces, dialect)
+
   offered = forms_of(dialect)
   var choices = List<Choice>()
   for at in 0..pieces.size {
+    invariant choices.size == at and are_choices_for(choices, pieces, dialect)
+    invariant are_in_range(choices)
+
     choices.push(choose_last(pieces[..at + 1], choices, offered, dialect))
   }
 
@@ -66,6 +114,8 @@ fn choose_last(
   dialect: Dialect,
 ) -> Choice {
   require pieces.size == earlier.size + 1
+  proved require are_forms_of(offered, dialect), are_in_range(earlier)
+  claim is_last_step(result.step, pieces, dialect) and is_in_range(result.rank, pieces.size)
 
   is_required = must_keep(pieces[earlier.size], dialect)
   var choices = List<Choice>()
@@ -74,7 +124,14 @@ fn choose_last(
     choices.push(ranked(without_code, none, earlier, dialect))
   }
 
-  for form in offered {
+  for at, form in offered {
+    invariant every choice in choices {
+      is_last_step(choice.step, pieces, dialect) and is_in_range(choice.rank, pieces.size)
+    }
+
+    invariant choices.size > 0
+      or every passed in offered[..at] { passed.code.pieces != [pieces[earlier.size]] }
+
     way = propose_code(form.code, pieces) else continue
     if not is_required or way.harm() == 0 { choices.push(ranked(way, form, earlier, dialect)) }
   }
@@ -88,6 +145,10 @@ fn ranked(
   earlier: [Choice],
   dialect: Dialect,
 ) -> Choice {
+  proved require are_in_range(earlier)
+  claim result.step.outcomes == (old way).outcomes and identical(result.step.form, old form)
+  claim is_in_range(result.rank, earlier.size + 1)
+
   size = way.outcomes.size
   before = earlier.get(earlier.size - size)?.rank  // This is none for the pattern's first step.
   is_clipped = form is some(used) and used.is_clipped()

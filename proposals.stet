@@ -192,6 +192,7 @@ pub fn propose_code(code: Code, pieces: [Piece]) -> Proposal? {
       and every outcome in proposal.outcomes[..proposal.outcomes.size - 1] { outcome is :kept(_) }
   }
 
+  claim if result is some(proposal) { output_of(proposal.outcomes) == code.pieces }
   claim if code.pieces == [pieces[pieces.size - 1]] {
     result is some(proposal) and spells(proposal, code)
   }
