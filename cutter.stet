@@ -3,10 +3,12 @@
 
 import ./dialect { Dialect }
 import ./draft { Draft }
-import ./fields { Piece, has_field }
-import ./layout { Layout }
-import ./outcome { Outcome, written_pieces }
-import ./parts { Part }
+import ./fields { Piece, has_field, is_only_text }
+import ./grammar { as_literals, reading, spelled }
+import ./keeping { keeps_all_it_can }
+import ./layout { Layout, holds_field, is_between_codes }
+import ./outcome { Outcome, accounts_for, output_of, written_pieces }
+import ./parts { Part, are_well_formed, is_clip, is_well_formed, joined, meaning_of }
 import ./plan { must_keep, plan_steps }
 import ./proposals { Proposal, harm_of, proposals }
 import ./quotes { quote, text_in }
@@ -17,6 +19,11 @@ pub data WrittenParts { parts: List<Part>, outcomes: List<Outcome> }
 
 // The ordinary translation is the only part, unless cutting would save something.
 pub fn write_parts(pieces: [Piece], dialect: Dialect) -> WrittenParts {
+  claim accounts_for(result.outcomes, pieces)
+  claim keeps_all_it_can(result.outcomes, dialect)
+  claim are_well_formed(result.parts, dialect)
+  claim joined(result.parts, dialect) == output_of(result.outcomes)
+
   steps = plan_steps(pieces, dialect)
   planned = steps.flat_map(step => step.outcomes)
   whole = write_pattern(pieces, dialect)
@@ -24,13 +31,14 @@ pub fn write_parts(pieces: [Piece], dialect: Dialect) -> WrittenParts {
     return WrittenParts { parts: [:pattern(whole.pattern)], outcomes: whole.outcomes }
   }
 
-  WrittenParts { parts: cut(Layout(steps), dialect), outcomes: planned }
+  WrittenParts { parts: cut(Layout(steps, proof_only(dialect)), dialect), outcomes: planned }
 }
 
 // Where shorthands overlap, the plan may only trade one lost field for another, which saves
 // nothing.
 fn is_as_good(outcomes: [Outcome], planned: [Outcome], dialect: Dialect) -> Bool {
   require outcomes.size == planned.size
+  claim if result { keeps_all_it_can(outcomes, dialect) }
 
   for at, outcome in outcomes {
     if outcome is not :kept(_) and must_keep(outcome.wanted(), dialect) { return false }
@@ -47,21 +55,25 @@ fn has_worse_stand_in(outcome: Outcome, planned: Outcome) -> Bool {
 }
 
 fn cut(layout: Layout, dialect: Dialect) -> List<Part> {
+  proved require layout.suits(dialect)
+  claim are_well_formed(result, dialect)
+  claim joined(result, dialect) == layout.pieces
+
   var backward = List<Part>(), end = layout.pieces.size
   while end > 0 {
-    if last_pattern(layout, end, dialect) is some((start, part)) {
-      backward.push(part)
-      end = start
+    decreases end
+    invariant is_between_codes(layout.roles, end)
+    invariant are_well_formed(backward, dialect)
+    invariant joined(backward.reversed(), dialect) == layout.pieces[end..]
 
-      // The clip made this cut, so the text before it may yet fit in the pattern before that.
-      if part is :clipped(_, _) { continue }
-    }
+    // Text takes its whole stretch, so a pattern comes next.
+    invariant if end > 0 and backward.last() is some(:text(_)) { layout.roles[end - 1] is :ends(_) }
 
-    start = layout.stretch_start(end)
-    if start < end {
-      backward.push(:text(Text.from_chars(text_in(layout.pieces[start..end]))))
-    }
-
+    (start, part) = last_part(layout, end, backward.last() is some(:pattern(_)), dialect)
+    spec in_order = [part] + backward.reversed()
+    prove joined(in_order, dialect) == layout.pieces[start..end] + layout.pieces[end..]
+    backward.push(part)
+    prove backward.reversed() == in_order
     end = start
   }
 
@@ -69,26 +81,116 @@ fn cut(layout: Layout, dialect: Dialect) -> List<Part> {
   backward
 }
 
+// Returns the part that ends at `end`, and where it starts.
+fn last_part(layout: Layout, end: Size, is_before_pattern: Bool, dialect: Dialect) -> (Size, Part) {
+  proved require layout.suits(dialect), is_between_codes(layout.roles, end), end > 0
+  claim is_part_for(result.1, result.0, end, layout, dialect)
+  claim if result.1 is :text(_) {
+    layout.roles[end - 1] is :in_stretch
+      and (result.0 == 0 or layout.roles[result.0 - 1] is :ends(_))
+  }
+
+  // A plain pattern only stops at a stretch that has to be cut out. The stretch before a clipped
+  // one may yet fit in the pattern before that.
+  start = layout.stretch_start(end)
+  is_cut_out = is_before_pattern and start < end
+  if not is_cut_out and last_pattern(layout, end, dialect) is some(found) { return found }
+  (start, text_part(layout.pieces[start..end]))
+}
+
+spec fn is_part_for(part: Part, start: Int, end: Int, layout: Layout, dialect: Dialect) -> Bool {
+  0 <= start < end <= layout.pieces.size
+    and is_between_codes(layout.roles, start)
+    and is_well_formed(part, dialect)
+    and meaning_of(part, dialect) == layout.pieces[start..end]
+}
+
+fn text_part(stretch: [Piece]) -> Part {
+  proved require is_only_text(stretch)
+  claim result is :text(text) and as_literals(spelled(text)) == stretch
+
+  :text(Text.from_chars(text_in(stretch)))
+}
+
+fn pattern_part(chars: [Char], clip: Size) -> Part {
+  claim match result {
+    :text(_) => false
+    :pattern(pattern) => clip == 0 and spelled(pattern) == chars
+    :clipped(pattern, count) => count == clip and clip > 0 and spelled(pattern) == chars
+  }
+
+  if clip == 0 { :pattern(Text.from_chars(chars)) } else { :clipped(Text.from_chars(chars), clip) }
+}
+
 // Returns the longest pattern that ends at `end` and has a field, and where it starts.
 fn last_pattern(layout: Layout, end: Size, dialect: Dialect) -> (Size, Part)? {
-  if layout.stretch_start(end) == 0 { return none }
+  proved require layout.suits(dialect), is_between_codes(layout.roles, end)
+  claim if layout.form_before(end) is not none { result is not none }
+  claim if result is some((start, part)) {
+    part is not :text(_) and is_part_for(part, start, end, layout, dialect)
+  }
+
+  code_end = layout.stretch_start(end)
+  if code_end == 0 { return none }
 
   var draft = Draft.new()
   var front = try extend(layout, end, dialect, edit draft)
   while front.at > 0 and front.clip == 0 {
+    decreases front.at
+    invariant front.at < code_end and is_between_codes(layout.roles, front.at)
+    invariant stands_for(draft.chars(), front.clip, layout.pieces[front.at..end], dialect)
+
     front = extend(layout, front.at, dialect, edit draft) else break
   }
 
-  pattern = Text.from_chars(draft.chars())
-  (front.at, if front.clip == 0 { :pattern(pattern) } else { :clipped(pattern, front.clip) })
+  proof holds_field(layout, front.at, code_end - 1, end, dialect)
+  (front.at, pattern_part(draft.chars(), front.clip))
 }
 
 // Where a draft starts in the layout, and how much text was added before that.
 data Front { at: Size, clip: Size = 0 }
 
+// Without what's clipped, the characters read back as these pieces.
+spec fn stands_for(chars: [Char], clip: Int, pieces: [Piece], dialect: Dialect) -> Bool {
+  all = reading(chars, dialect) else return false
+  if clip == 0 { all == pieces } else { is_clip(clip, all) and all[clip..] == pieces }
+}
+
+// The draft has gained the pieces from `front` to `end`, and no code was cut through.
+spec fn has_grown(
+  before: Draft,
+  after: Draft,
+  front: Front,
+  end: Int,
+  layout: Layout,
+  dialect: Dialect,
+) -> Bool {
+  front.at <= end <= layout.pieces.size
+    and is_between_codes(layout.roles, front.at)
+    and if reading(before.chars(), dialect) is some(rest) {
+      stands_for(after.chars(), front.clip, layout.pieces[front.at..end] + rest, dialect)
+    }
+}
+
+// The front is at the layout's start, or has passed more than a stretch.
+spec fn has_passed_stretch(front: Front, end: Int, layout: Layout) -> Bool {
+  front.at == 0 or any at, role in layout.roles { front.at <= at < end and role is not :in_stretch }
+}
+
 // Writes the stretch before `end` and the code before that. If they don't both fit, it leaves the
 // draft as it was.
 fn extend(layout: Layout, end: Size, dialect: Dialect, edit draft: Draft) -> Front? {
+  proved require layout.suits(dialect), is_between_codes(layout.roles, end)
+  claim if result is some(front) {
+    has_grown(old draft, draft, front, end, layout, dialect)
+      and has_passed_stretch(front, end, layout)
+  }
+
+  claim if result is none { draft.chars() == (old draft).chars() }
+  claim if (old draft).chars().is_empty() and layout.form_before(end) is not none {
+    result is not none
+  }
+
   size = draft.chars().size
   if write_to_field(layout, end, dialect, edit draft) is some(front) { return front }
   draft.keep_last(size)
@@ -107,16 +209,33 @@ fn extend(layout: Layout, end: Size, dialect: Dialect, edit draft: Draft) -> Fro
 
 // Writes tokens until one has a field, or the layout's start is reached.
 fn write_to_field(layout: Layout, end: Size, dialect: Dialect, edit draft: Draft) -> Front? {
+  proved require layout.suits(dialect), is_between_codes(layout.roles, end)
+  claim if result is some(front) {
+    has_grown(old draft, draft, front, end, layout, dialect)
+      and has_passed_stretch(front, end, layout)
+  }
+
+  claim if result is none { draft.chars().ends_with((old draft).chars()) }
+  claim if (old draft).chars().is_empty() and layout.form_before(end) is not none {
+    result is not none
+  }
+
   code_end = layout.stretch_start(end)
 
   // Quotes would reach across a field that has to be clipped, taking it for one that's dropped.
-  first = if layout.clipped_before(code_end) is none { 0 } else { code_end }
+  first = if layout.form_before(code_end)?.is_clipped() == true { code_end } else { 0 }
   var at = end
-  while at > code_end { at = try write_token(layout, first, at, dialect, edit draft) }
+  while at > code_end {
+    invariant has_grown(old draft, draft, Front { at }, end, layout, dialect)
+    invariant draft.chars().ends_with((old draft).chars())
+
+    at = try write_token(layout, first, at, dialect, edit draft)
+  }
+
   if at == 0 or at < code_end { return Front { at } }
 
   if write_token(layout, 0, at, dialect, edit draft) is some(start) { return Front { at: start } }
-  write_clipped(layout, at, dialect, edit draft)
+  write_planned(layout, at, dialect, edit draft)
 }
 
 // Writes one token for the last of the pieces in `first..end`, and returns where it starts.
@@ -127,7 +246,17 @@ fn write_token(
   dialect: Dialect,
   edit draft: Draft,
 ) -> Size? {
+  require first < end <= layout.pieces.size
+  claim if result is some(start) {
+    start < end and has_grown(old draft, draft, Front { at: start }, end, layout, dialect)
+  }
+
+  claim if result is none { draft.chars() == (old draft).chars() }
+  claim draft.chars().ends_with((old draft).chars())
+
   for way in proposals(layout.pieces[first..end], dialect) {
+    invariant draft.chars() == (old draft).chars()
+
     start = end - way.outcomes.size
     if not layout.can_cut(start) or splits_stretch(way, layout, end, dialect) { continue }
     if draft.try_prepend(way.spelling, layout.pieces[start..end], dialect) { return start }
@@ -136,8 +265,20 @@ fn write_token(
   none
 }
 
-fn write_clipped(layout: Layout, end: Size, dialect: Dialect, edit draft: Draft) -> Front? {
-  form = try layout.clipped_before(end)
+// Writes the plan's own code, which may be clipped. It's sure to fit in an empty draft.
+fn write_planned(layout: Layout, end: Size, dialect: Dialect, edit draft: Draft) -> Front? {
+  proved require layout.suits(dialect), is_between_codes(layout.roles, end)
+  claim if result is some(front) {
+    has_grown(old draft, draft, front, end, layout, dialect)
+      and has_passed_stretch(front, end, layout)
+  }
+
+  claim if result is none { draft.chars() == (old draft).chars() }
+  claim if (old draft).chars().is_empty() and layout.form_before(end) is not none {
+    result is not none
+  }
+
+  form = try layout.form_before(end)
   if form.must_end_part() and not draft.chars().is_empty() { return none }
 
   code = form.code
@@ -150,6 +291,8 @@ fn write_clipped(layout: Layout, end: Size, dialect: Dialect, edit draft: Draft)
 
 // Says whether a shorthand that no field needs would take the end of a stretch that has to be cut.
 fn splits_stretch(way: Proposal, layout: Layout, end: Size, dialect: Dialect) -> Bool {
+  require 0 < way.outcomes.size <= end <= layout.pieces.size
+
   start = end - way.outcomes.size
   takes_text = layout.roles[start] is :in_stretch and has_field(layout.pieces[start..end])
   if not takes_text or way.fields_saved(dialect) > 0 { return false }

@@ -7,7 +7,9 @@ import ./tables/letters { java }
 import ./tables/strftime { gnu_date }
 
 fn cut_up(pattern: Str, dialect: Dialect) -> Text {
-  shown(cut(Layout(plan_steps(read_pattern(pattern, gnu_date), dialect)), dialect))
+  shown(
+    cut(Layout(plan_steps(read_pattern(pattern, gnu_date), dialect), proof_only(dialect)), dialect)
+  )
 }
 
 test "a stretch is cut out whole, if any of it can't be written" {

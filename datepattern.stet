@@ -167,6 +167,16 @@ pub fn TranslationInParts.warnings(self) -> List<Text> { in_words(@losses, @mix_
 // just as `translate` does.
 pub fn translate_in_parts(pattern: Str, from: Dialect, to: Dialect) -> TranslationInParts
     fails PatternError {
+  claim terminates
+  claim never panics
+  claim if fails error { reader.is_fair(error, pattern.char_list(), from) }
+  claim fails == (reading(pattern.char_list(), from) is none)
+  claim if succeeds { parts.are_well_formed(result.parts, to) }
+  claim if succeeds {
+    reading(pattern.char_list(), from) is some(before)
+      and is_faithful_in_parts(result, before, parts.joined(result.parts, to), to)
+  }
+
   pieces = parse(pattern, from)
   written = cutter.write_parts(pieces, to)
   old_mix_ups = mix_ups.find_mix_ups(pieces)
@@ -176,6 +186,24 @@ pub fn translate_in_parts(pattern: Str, from: Dialect, to: Dialect) -> Translati
     losses: losses.find_losses(written.outcomes, to),
     mix_ups: old_mix_ups,
     new_mix_ups: mix_ups.find_new_mix_ups(written_pieces(written.outcomes), old_mix_ups),
+  }
+}
+
+// What parts promise, given what the old pattern means and what they mean together.
+spec fn is_faithful_in_parts(
+  translation: TranslationInParts,
+  before: [Piece],
+  after: [Piece],
+  to: Dialect,
+) -> Bool {
+  if translation.is_exact() and after != before { return false }
+
+  any outcomes: List<Outcome> {
+    accounts_for(outcomes, before)
+      and after == output_of(outcomes)
+      and losses.reports_exactly(translation.losses, outcomes)
+      and translation.is_exact() == (every outcome in outcomes { outcome is :kept(_) })
+      and keeping.keeps_all_it_can(outcomes, to)
   }
 }
 

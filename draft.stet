@@ -21,6 +21,7 @@ pub fn Draft.chars(self) -> [Char] { @buffer[@start..] }
 pub fn Draft.try_prepend(edit self, spelling: [Char], pieces: [Piece], dialect: Dialect) -> Bool {
   claim result == reads_as(spelling, (old self).chars(), pieces, dialect)
   claim if not result { @chars() == (old self).chars() }
+  claim if result { @chars() == spelling + (old self).chars() }
   claim if result and reading((old self).chars(), dialect) is some(rest) {
     reading(@chars(), dialect) is some(all) and all == pieces + rest
   }
@@ -35,6 +36,7 @@ pub fn Draft.try_prepend(edit self, spelling: [Char], pieces: [Piece], dialect: 
 // Takes back what `try_prepend` has added since the pattern had this size.
 pub fn Draft.keep_last(edit self, size: Size) {
   require size <= @chars().size
+  claim @chars() == (old self).chars()[(old self).chars().size - size..]
 
   @start = @buffer.size - size
 }
