@@ -161,7 +161,16 @@ pub type TranslationInParts {
 pub fn TranslationInParts.is_exact(self) -> Bool { @losses.is_empty() }
 
 // Every loss, then the old pattern's mix-ups and then the parts', in words.
-pub fn TranslationInParts.warnings(self) -> List<Text> { in_words(@losses, @mix_ups, @new_mix_ups) }
+pub fn TranslationInParts.warnings(self) -> List<Text> {
+  claim result.size == @losses.size + @mix_ups.size + @new_mix_ups.size
+  claim every i, loss in @losses { result[i] == loss.text() }
+  claim every i, mix_up in @mix_ups { result[@losses.size + i] == mix_up.explanation }
+  claim every i, mix_up in @new_mix_ups {
+    result[@losses.size + @mix_ups.size + i] == "in the new pattern, {mix_up.explanation}"
+  }
+
+  in_words(@losses, @mix_ups, @new_mix_ups)
+}
 
 // Rewrites a pattern as parts, to keep the text and the fields that no one pattern could. It fails
 // just as `translate` does.

@@ -1,10 +1,11 @@
-// Rules that follow from the claims on `translate` and `parse`, in a caller's terms.
+// Rules that follow from the claims on the package's calls, in a caller's terms.
 
-import ./datepattern { Dialect, MixUp, Piece, parse, translate }
+import ./datepattern { Dialect, MixUp, Piece, parse, translate, translate_in_parts }
 import ./grammar { reading }
 import ./keeping { can_protect }
 import ./mix_ups
 import ./outcome { Outcome, accounts_for, output_of }
+import ./parts { joined }
 import ./refusals
 
 // A translation can't bring in this mix-up unannounced, either.
@@ -83,7 +84,7 @@ pub proof fn text_is_kept(pattern: Str, from: Dialect, to: Dialect) {
         text_of(output_of(outcomes)) == text_of(before)
       }
     } by {
-      same_text(outcomes, before, to)
+      same_text(outcomes, before)
     }
   }
 }
@@ -109,6 +110,52 @@ pub proof fn well_spaced_pattern_is_exact(pattern: Str, from: Dialect, to: Diale
   }
 }
 
+// Parts have just the old pattern's text, whatever the tables.
+pub proof fn parts_keep_all_text(pattern: Str, from: Dialect, to: Dialect) {
+  claim if translate_in_parts(pattern, from, to) returns translation
+      and reading(pattern.char_list(), from) is some(before) {
+    text_of(joined(translation.parts, to)) == text_of(before)
+  }
+
+  if reading(pattern.char_list(), from) is some(before) {
+    prove every outcomes: List<Outcome> {
+      if accounts_for(outcomes, before) and keeping.keeps_all_it_can(outcomes, to) {
+        text_of(output_of(outcomes)) == text_of(before)
+      }
+    } by {
+      same_text(outcomes, before)
+    }
+  }
+}
+
+// If the target has a code for each field, it doesn't matter what stands beside them.
+pub proof fn parts_are_exact_given_codes(pattern: Str, from: Dialect, to: Dialect) {
+  claim if translate_in_parts(pattern, from, to) returns translation
+      and reading(pattern.char_list(), from) is some(before)
+      and every piece in before { piece is :literal(_) or keeping.has_code(piece, to) } {
+    translation.is_exact()
+  }
+}
+
+pub proof fn parts_fail_alike(pattern: Str, from: Dialect, to: Dialect) {
+  claim if translate(pattern, from, to) fails error {
+    translate_in_parts(pattern, from, to) fails same and same == error
+  }
+}
+
+// The old pattern draws the same mix-ups as ever, and the parts are judged as one new pattern.
+pub proof fn parts_are_judged_together(pattern: Str, from: Dialect, to: Dialect, after: [Piece]) {
+  claim if translate_in_parts(pattern, from, to) returns translation
+      and parse(pattern, from) returns pieces {
+    translation.mix_ups == mix_ups.find_mix_ups(pieces)
+  }
+
+  claim if translate_in_parts(pattern, from, to) returns translation
+      and after == joined(translation.parts, to) {
+    translation.new_mix_ups == mix_ups.find_new_mix_ups(after, translation.mix_ups)
+  }
+}
+
 spec fn text_of(pieces: [Piece]) -> [Piece] { pieces.filter(piece => piece is :literal(_)) }
 
 spec fn can_protect_text(pieces: [Piece], to: Dialect) -> Bool {
@@ -117,14 +164,13 @@ spec fn can_protect_text(pieces: [Piece], to: Dialect) -> Bool {
   }
 }
 
-proof fn same_text(outcomes: [Outcome], before: [Piece], to: Dialect) {
+proof fn same_text(outcomes: [Outcome], before: [Piece]) {
   claim if accounts_for(outcomes, before)
-      and keeping.keeps_text(outcomes, to)
-      and can_protect_text(before, to) {
+      and every outcome in outcomes { outcome is not :dropped(:literal(_)) } {
     text_of(output_of(outcomes)) == text_of(before)
   }
 
   if outcomes.size > 0 and before.size > 0 {
-    same_text(outcomes[..outcomes.size - 1], before[..before.size - 1], to)
+    same_text(outcomes[..outcomes.size - 1], before[..before.size - 1])
   }
 }
