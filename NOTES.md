@@ -75,4 +75,6 @@
   shorthand that saves a field, or where the ordinary translation finds a nearer one and needs no cut.
 - A shorthand that begins with text can be clipped too, if the rest of it matches. So can a code whose
   text is in my pattern, but belongs to the shorthand before it. Nothing is clipped from a part's end.
+- A dropped field doesn't part a field from the text that it needs before it, so in parts `.%U%f` is
+  Go's `.000000`. Anywhere else in a shorthand, it keeps the shorthand from saving a field.
 - A trimmed fraction only takes its separator away with it if they're in the same part.

@@ -28,6 +28,7 @@ demo/main.stet is a longer example, which takes your own strftime patterns as ar
 |-|-|
 | `translate(pattern, from, to)` | Returns a `Translation`. It fails with a `PatternError` if the pattern has a code that `from` doesn't list, or an unfinished quote. |
 | `translate_strict(pattern, from, to)` | Returns just the new pattern, and also fails with `HasWarnings`. |
+| `translate_in_parts(pattern, from, to)` | Returns a `TranslationInParts`, which loses no text. It fails just as `translate` does. |
 | `parse(pattern, from)` | Lists the pattern's literal characters and its fields, each with a meaning and a style, such as its padding. |
 
 A `Translation` has the new `pattern`, and three lists that `warnings()` puts into words, in this order:
@@ -42,6 +43,48 @@ An exact translation has the same fields, but two formatters can still print the
 - both keep enough of a fraction. ICU only keeps milliseconds, so its `SSSSSS` prints `123000` where `%f` prints `123456`.
 
 NOTES.md has the finer rules.
+
+## Translating into parts
+No Go pattern can say `s3://logs/%Y`, since Go takes the `3` for an hour. `translate_in_parts` cuts such a pattern into parts. Format each with the same moment, and join the results.
+
+```stet
+import local/datepattern { translate_in_parts }
+import local/datepattern/dialects { go, python }
+
+// Call your formatter here. This one stands in for Go's at 15:04:05 on 2 January 2006, when each
+// of the patterns below prints as itself.
+fn format(pattern: Str) -> Text { pattern }
+
+fn main() {
+  translation = translate_in_parts("s3://logs/%Y/%H%M%S_%f.mp4", python, go)
+  for warning in translation.warnings() { Console.print(warning) }
+
+  // The parts are text "s3://logs/", pattern "2006/150405_", clipped ".000000" and text ".mp4".
+  var name = ""
+  for part in translation.parts {
+    name.add(match part {
+      :text(text) => text
+      :pattern(pattern) => format(pattern)
+      :clipped(pattern, count) => {
+        printed = format(pattern).char_list()
+        Text.from_chars(printed[min(count, printed.size)..])
+      }
+    })
+  }
+
+  Console.print(name)
+}
+```
+```text
+s3://logs/2006/150405_000000.mp4
+```
+- `:text` is printed as it is. It's never empty, or next to other text.
+- `:pattern` is a pattern for the target, with at least one field.
+- `:clipped` is one that had text added at its front, as Go only has a fraction after `.` or `,`. Remove up to `count` characters (not bytes) from the front of what it prints, which may be fewer.
+
+If `translate` writes a field and loses nothing that parts would save, its pattern is the only part. Otherwise the text between two written fields, or between one and an end, stays in the pattern if all of it can at no cost to a field, and else all of it becomes a text part. Text that belongs to a shorthand that a field needs, as the `.` of Go's `.000` does, stays with that field. Fields that touch are only parted to keep them as they are.
+
+A `TranslationInParts` has the same three lists as a `Translation`, and the same `warnings()` and `is_exact()`. A cut or a clip isn't a loss, but a field that the target lacks is still replaced or left out. Mix-ups are judged on all the parts together.
 
 ## Dialects
 | In `dialects` | Notation | For |
@@ -94,13 +137,23 @@ These hold for every pattern and every pair of tables, including your own. "Read
 - Outside quotes, a percent code, a run of letters or a reserved spelling that no row covers is refused, and never passed on as text.
 - `parse` and `translate` fail only for that or for an unfinished quote, and the error points at the first one. `translate_strict` succeeds just when there's no warning.
 - `Dialect(…)` keeps your rows as you gave them. It refuses a table just if a code is repeated or doesn't suit the notation.
-- `translate` always finishes, and never panics.
+- `translate` and `translate_in_parts` always finish, and never panic.
+
+Parts are read back one at a time, and joined without what's clipped. Then:
+- They have just your pattern's text, in order. None is lost or turned into a field.
+- A field that has a code of its own in the target is kept, whatever stands beside it. The losses name each field that isn't kept, once and in order, and nothing else.
+- If they're marked exact, they're the same fields and literals as your pattern.
+- A text part is never empty or next to another, and a pattern always has a field. A clip's count is just the length of the text before its pattern's first field.
+- `mix_ups` is the same as `translate`'s, and `new_mix_ups` is what one pattern with all their pieces would draw.
+- `translate_in_parts` fails just when `translate` does, with the same error.
 
 The proofs stop at the tables and at grammar.stet. They can't show that those describe your formatter.
 
 ## What's only tested
 - That the included tables, and the rules in grammar.stet, agree with the real formatters. test/real_formatters.py compares about 200,000 patterns, at three moments each, with glibc, Python, GNU date, ICU, Java and Go, in English. `posix` is only compared with glibc. Brackets and backslashes are compared with small imitations of Day.js and PHP, and not with those programs. If the tools for ICU, Java or Go are missing, it checks the rest, and then reports itself as skipped. Each of their codes is also tested against a recording of what they printed, which needs no tools.
 - That a translation keeps what it can in the other cases, and picks the nearest stand-in. Those cases include fields that touch, fields that the target only has in a shorthand, Go's fractions, and text that could begin one of Go's codes (as `-`, `.` and `,` can) with the fields beside it. The writer looks one piece ahead, so where several codes collide (as in `LLLLML`) or two shorthands overlap, it may report a loss that a full search would avoid.
+- Where parts are cut, which code is clipped, and what becomes of a field that has no code of its own, such as a fraction in Go. Looking one piece ahead can cost a needless cut. It's also only tested that a clip takes none of your text from what's printed when a fraction prints nothing. test/real_formatters.py formats and joins about 1,700 lists of parts.
 - That ordinary layouts, and any code before a space, meet the conditions for standing apart in the included tables.
 - How dropped characters are grouped into losses, the cause that a loss gives, the code or quote that an error names, the wording of warnings, the order within each list of mix-ups, and which patterns draw the mix-ups that aren't named above.
-- That the time it takes is proportional to the pattern's size. A megabyte takes from a second or two to half a minute, depending on its fields. It can be quadratic for a hand-written table that quotes with apostrophes and also has one in `unless_before` or a reserved spelling, where 60 KB took a second.
+- That the time it takes is proportional to the pattern's size. A megabyte takes from a second or two to half a minute, depending on its fields, and two or three times as long in parts. It can be quadratic for a hand-written table that quotes with apostrophes and also has one in `unless_before` or a reserved spelling, where 60 KB took a second.
+- That the examples here print what's shown below them. slow/readme.py runs them, and isn't in the gate, since adding the package proves it again.
