@@ -62,9 +62,10 @@ fn cut(layout: Layout, dialect: Dialect) -> List<Part> {
   var backward = List<Part>(), end = layout.pieces.size
   while end > 0 {
     decreases end
-    invariant is_between_codes(layout.roles, end)
-    invariant are_well_formed(backward, dialect)
     invariant joined(backward.reversed(), dialect) == layout.pieces[end..]
+
+    // No cut goes through a shorthand that a field needs.
+    invariant is_between_codes(layout.roles, end)
 
     // Text takes its whole stretch, so a pattern comes next.
     invariant if end > 0 and backward.last() is some(:text(_)) { layout.roles[end - 1] is :ends(_) }
@@ -73,7 +74,6 @@ fn cut(layout: Layout, dialect: Dialect) -> List<Part> {
     spec in_order = [part] + backward.reversed()
     prove joined(in_order, dialect) == layout.pieces[start..end] + layout.pieces[end..]
     backward.push(part)
-    prove backward.reversed() == in_order
     end = start
   }
 

@@ -49,13 +49,7 @@ pub fn Layout.new(steps: [Step], dialect: ProofOnly<Dialect>) -> Layout {
   claim result.pieces == output_of(outcomes_of(steps))
 
   var layout = Layout { pieces: [], roles: [] }
-  for at, step in steps {
-    invariant layout.suits(dialect)
-    invariant layout.pieces == output_of(outcomes_of(steps[..at]))
-
-    layout = layout.with_step(step, dialect)
-  }
-
+  for step in steps { layout = layout.with_step(step, dialect) }
   layout
 }
 

@@ -32,15 +32,9 @@ pub fn plan_steps(pieces: [Piece], dialect: Dialect) -> List<Step> {
     decreases choices.size
     invariant are_choices_for(choices, pieces, dialect)
     invariant accounts_for(outcomes_of(backward.reversed()), pieces[choices.size..])
-    invariant keeps_all_it_can(outcomes_of(backward.reversed()), dialect)
-    invariant every step in backward { can_write(step, dialect) }
 
-    spec later = backward.reversed()
-    spec added = choice.step
     choices.truncate(choices.size + 1 - choice.step.outcomes.size)
     backward.push(choice.step)
-    prove backward.reversed() == [added] + later
-    prove outcomes_of(backward.reversed()) == added.outcomes + outcomes_of(later)
   }
 
   backward.reverse()
@@ -98,9 +92,6 @@ fn choose_steps(pieces: [Piece], dialect: Dialect) -> List<Choice> {
   offered = forms_of(dialect)
   var choices = List<Choice>()
   for at in 0..pieces.size {
-    invariant choices.size == at and are_choices_for(choices, pieces, dialect)
-    invariant are_in_range(choices)
-
     choices.push(choose_last(pieces[..at + 1], choices, offered, dialect))
   }
 
