@@ -1,9 +1,10 @@
 # Notes
 
 ## Open questions
-- May a clipped pattern stop after a fraction whose zeros are trimmed? It should "go on like any
-  pattern", but Go's `.999` prints nothing at a whole second, not even its `.`. Clipping `.999.jpg`
-  would then take the `.` of `.jpg`, against rule 11. So for now that pattern ends at the fraction.
+- Should a pattern come back unchanged if the target accepts it, but reads it as something else?
+  Unicode's `uu` is the whole year and Java's is its last two digits, and `''''` is two apostrophes in
+  the one and one in the other. Calling such a pattern exact would break rule 1, so for now it's
+  translated like any other.
 
 ## Rules that must always hold
 1. A translation marked exact reads back as the same fields and literals.
@@ -23,6 +24,8 @@
     it.
 13. Parts marked exact, each read back alone and then joined without what's clipped, are the same
     fields and literals as my pattern.
+14. A valid pattern that's translated into its own table comes back just as I wrote it, and is exact.
+15. A pattern that comes back unchanged is still warned of each mix-up that it has.
 
 ## Other rules
 - Patterns are for formatting. Nothing is promised about how a library parses dates with them.
@@ -30,9 +33,9 @@
   abbreviations of zones do.
 - `%Y` and `yyyy` are the same field, though they can differ before the year 1000 and after 9999.
 - Offsets are taken to be whole minutes, so Unicode's `Z` is the same field as `%z`. An offset's
-  seconds don't count against "exact", so `XXXXX` becomes `XXX`, even from Java to Java.
+  seconds don't count against "exact", so `XXXXX` becomes `XXX` in a pattern that's rewritten.
 - ICU's own limits don't count against "exact". `%f` becomes `SSSSSS`, though ICU only keeps
-  milliseconds, and `uuuu` becomes `yyyy`, though they differ in a Thai locale.
+  milliseconds, and a rewritten `uuuu` becomes `yyyy`, though they differ in a Thai locale.
 - Java's `YYYY` is only the same as `%G` in a locale that uses ISO weeks, and a pattern doesn't name
   its locale. So one stands in for the other, with a warning.
 - `y` is an unpadded year, so writing it as `%Y` or `2006` is reported as a change of padding.
@@ -46,7 +49,7 @@
   week-based year too. Nor does a week-based year beside the week of the month.
 - A week-based year beside `%U` or `%W` draws a warning, unless the pattern has a calendar year too.
   `%c`, `%x` and a century don't count as one. One year can draw two different warnings.
-- Shorthands are written out, even into the same dialect, so `%F` becomes `%Y-%m-%d`. The target's
+- In a pattern that's rewritten, shorthands are written out, so `%F` becomes `%Y-%m-%d`. The target's
   shorthand is only used where it holds a field that has no code of its own.
 - A literal that the target can't protect, such as the `1` of `Q1` in an example date, is left out and
   reported. `translate` doesn't fail for it.
@@ -75,6 +78,8 @@
   shorthand that saves a field, or where the ordinary translation finds a nearer one and needs no cut.
 - A shorthand that begins with text can be clipped too, if the rest of it matches. So can a code whose
   text is in my pattern, but belongs to the shorthand before it. Nothing is clipped from a part's end.
+- A clipped pattern that begins with a trimmed fraction ends at that fraction. Go's `.999` prints
+  nothing at a whole second, so clipping `.999.jpg` would take the `.` of `.jpg`.
 - A dropped field doesn't part a field from the text that it needs before it, so in parts `.%U%f` is
   Go's `.000000`. Anywhere else in a shorthand, it keeps the shorthand from saving a field.
 - A trimmed fraction only takes its separator away with it if they're in the same part.
