@@ -11,6 +11,11 @@ fn report(pattern: Str, from: Dialect, to: Dialect) -> List<Text> {
   [translation.pattern] + translation.losses.map(loss => loss.text())
 }
 
+// What the writer would lose, even of a pattern that `translate` has no need to rewrite.
+fn lost_in_rewriting(pattern: Str, from: Dialect, to: Dialect) -> List<Loss> {
+  losses.find_losses(writer.write_pattern(parse(pattern, from), to).outcomes, to)
+}
+
 test "a layout translates exactly among the three notations" {
   layouts: List<List<Text>> = [
     ["%d %b %Y", "dd MMM yyyy", "02 Jan 2006"],
@@ -31,6 +36,7 @@ test "every code of an included table translates exactly to its own dialect" {
   for code in dialect.codes {
     expect parse(code.spelling, dialect) == code.pieces
     expect exactly(code.spelling, dialect, dialect) is not none
+    expect lost_in_rewriting(code.spelling, dialect, dialect) == []
   }
 }
 
@@ -137,10 +143,12 @@ test "a shorthand is written where it's the only code for one of its fields" {
     Dialect(:repeated_letter(:brackets), [row("LT", "%-I:%M %p"), row("mm", "%M"), row("A", "%p")])
 
   expect report("LT", target, target) == ["LT"]
+  expect report("%-I:%M %p", glibc, target) == ["LT"]
   expect roughly("%-I:%M %P", glibc, target) == "LT"
 
   ruby = Dialect(:percent_code, posix.codes + [row("%v", "%e-%^b-%Y")])
   expect report("%v %R", ruby, ruby) == ["%v %H:%M"]
+  expect report("%e-%^b-%Y %R", glibc, ruby) == ["%v %H:%M"]
 }
 
 test "a mix-up is reported whether or not the translation is exact" {
@@ -425,5 +433,8 @@ test "codes with text between them translate exactly into their own table" (
   }
 
   pattern = codes.map(code => "{code.spelling}").join(each(" ", "at"))
-  expect translate(pattern, Dialect(:percent_code, codes), Dialect(notation, codes)).losses == []
+  from = Dialect(:percent_code, codes)
+  to = Dialect(notation, codes)
+  expect translate(pattern, from, to).losses == []
+  expect lost_in_rewriting(pattern, from, to) == []
 }

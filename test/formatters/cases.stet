@@ -84,6 +84,15 @@ fn each_character(dialect: Dialect) -> List<Text> {
   patterns
 }
 
+// No target has this code, so a pattern that begins with it has to be rewritten.
+const private_space = Code { spelling: "%~", pieces: [:literal(' ')] }
+
+// Adds a copy that has to be rewritten of each pattern that the target might take as it is.
+fn with_forced_rewrites(patterns: [Text], source: Dialect, target: Dialect) -> List<Text> {
+  unchanged = patterns.filter(pattern => translate(pattern, source, target).pattern == pattern)
+  patterns + unchanged.map(pattern => "{private_space.spelling}{pattern}")
+}
+
 fn samples_for(dialect_name: Str) -> List<Sample> {
   samples.map(usual => if dialect_name == "unicode" { usual.as_icu_names_it() } else { usual })
 }
@@ -97,8 +106,10 @@ fn main() {
     var cases =
       valid_patterns(target, edit rng, 10_000).map(pattern => (pattern, parse(pattern, target)))
     var in_parts = List<(List<Part>, List<Piece>)>()
-    for (_, source) in tables {
-      for pattern in valid_patterns(source, edit rng, 2_000) + each_character(source) {
+    for (_, plain) in tables {
+      patterns = valid_patterns(plain, edit rng, 2_000) + each_character(plain)
+      source = Dialect(plain.notation, plain.codes + [copy private_space], plain.reserved)
+      for pattern in with_forced_rewrites(patterns, source, target) {
         translation = translate(pattern, source, target)
         pieces = if translation.is_exact() {
           parse(pattern, source)
