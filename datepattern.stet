@@ -11,7 +11,7 @@ import ./grammar { reading }
 import ./keeping
 import ./losses
 import ./mix_ups
-import ./outcome { Outcome, accounts_for, output_of, written_pieces }
+import ./outcome { Outcome, accounts_for, all_kept, output_of, written_pieces }
 import ./parts
 import ./reader
 import ./writer
@@ -72,7 +72,8 @@ fn in_words(lost: [Loss], old_mix_ups: [MixUp], new_mix_ups: [MixUp]) -> List<Te
     + new_mix_ups.map(mix_up => "in the new pattern, {mix_up.explanation}")
 }
 
-// Rewrites a pattern in another dialect. It only fails if the pattern isn't valid in its own.
+// Rewrites a pattern in another dialect, unless it already suits that one. It only fails if the
+// pattern isn't valid in its own.
 pub fn translate(pattern: Str, from: Dialect, to: Dialect) -> Translation fails PatternError {
   claim terminates
   claim never panics
@@ -85,7 +86,12 @@ pub fn translate(pattern: Str, from: Dialect, to: Dialect) -> Translation fails 
   }
 
   pieces = parse(pattern, from)
-  written = writer.write_pattern(pieces, to)
+  written = if can_stay(pattern, pieces, from, to) {
+    writer.Written { pattern, outcomes: all_kept(pieces) }
+  } else {
+    writer.write_pattern(pieces, to)
+  }
+
   old_mix_ups = mix_ups.find_mix_ups(pieces)
 
   Translation {
@@ -94,6 +100,14 @@ pub fn translate(pattern: Str, from: Dialect, to: Dialect) -> Translation fails 
     mix_ups: old_mix_ups,
     new_mix_ups: mix_ups.find_new_mix_ups(written_pieces(written.outcomes), old_mix_ups),
   }
+}
+
+// It isn't enough that the target accepts the pattern. Java accepts Unicode's "uu", but cuts the
+// year to two digits.
+fn can_stay(pattern: Str, pieces: [Piece], from: Dialect, to: Dialect) -> Bool {
+  if not from.notation.is_same_kind(to.notation) { return false }
+  in_target = parse(pattern, to) catch _ { return false }
+  in_target == pieces
 }
 
 // What a translation promises, given what the old pattern and the new one mean.

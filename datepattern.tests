@@ -44,6 +44,87 @@ test "a pattern that its own dialect refuses isn't translated" {
   expect translate("%d %Q", posix, go) fails PatternError { at: 3, .. }
 }
 
+// The warnings of a pattern that has to come back unchanged and exact.
+fn warnings_of_unchanged(pattern: Str, from: Dialect, to: Dialect) -> List<Text> {
+  translation = translate(pattern, from, to)
+  expect translation.pattern == pattern and translation.is_exact()
+  expect translation.new_mix_ups == []
+  if translation.mix_ups.is_empty() {
+    expect translate_strict(pattern, from, to) == pattern
+  } else {
+    expect translate_strict(pattern, from, to) fails HasWarnings { .. }
+  }
+
+  translation.warnings()
+}
+
+test "a pattern that suits a table of the same kind comes back unchanged" {
+  expect warnings_of_unchanged("%F %T", posix, glibc) == []
+  expect warnings_of_unchanged("%h %e%t%T%n", glibc, python) == []
+  expect warnings_of_unchanged(each("uuuu-MM-dd'T'HH:mm:ssXXXXX", "LLLLML"), java, java) == []
+  expect warnings_of_unchanged("E, d MMM yyyy 'at' HH:mm", java, unicode) == []
+  expect warnings_of_unchanged("yyyy'年'M'月'd'日'", java, unicode) == []
+  expect warnings_of_unchanged("yyyy-MM-dd'T'HH:mm:ssZZZZZ", unicode, java) == []
+  expect warnings_of_unchanged("", go, go) == []
+}
+
+test "so does one that suits a table written by hand" {
+  trimmed = Code("%L", :fraction, :trimmed_places(3))
+  percent = Dialect(:percent_code, python.codes + [trimmed], python.reserved)
+  expect warnings_of_unchanged("%T.%L", percent, percent) == []
+
+  letters = Dialect(:repeated_letter(each(Quoting.all)), java.codes)
+  expect warnings_of_unchanged("E, LL/uuuu", java, letters) == []
+
+  example = Dialect(:example_date, [Code("1999", :year, :zero_padded(4))] + go.codes)
+  expect warnings_of_unchanged("Jan 2006", go, example) == []
+}
+
+test "a pattern that comes back unchanged is still warned of its mix-ups" {
+  expect warnings_of_unchanged("%G-%m-%d %R", posix, glibc) == [MixUp.week_year_with_month.text()]
+  expect warnings_of_unchanged("100%%%n", posix, glibc) == [MixUp.no_fields.text()]
+  expect warnings_of_unchanged("uuuu-mm-dd hh:mm", java, unicode)
+    == [MixUp.minute_in_date.text(), no_am_pm]
+}
+
+test "all of a pattern is rewritten if the target refuses any of it" {
+  expect translate_strict("%F %T.%f", python, gnu_date) == "%Y-%m-%d %H:%M:%S.%6N"
+  expect translate_strict("E #d", unicode, java) == "EEE '#'d"
+}
+
+test "a pattern is rewritten for another kind of table, even one that reads it alike" {
+  expect translate_strict("%F %T", posix, go) == "2006-01-02 15:04:05"
+
+  other_kind = Dialect(each(:example_date, :repeated_letter(:brackets)), posix.codes)
+  expect translate_strict("%F", posix, other_kind) == "%Y-%m-%d"
+  expect translate_strict("%F", other_kind, posix) == "%Y-%m-%d"
+}
+
+test "a pattern is rewritten if the target would take it for other fields or text" {
+  expect translate_strict("uu-MM", java, unicode) == "yy-MM"
+  expect roughly("uu-MM", unicode, java) == "yyy-MM"
+  expect translate_strict("d''''", java, unicode) == "d''"
+
+  day_js = Dialect(:repeated_letter(:brackets), [row("DD", "%d"), row("MM", "%m")])
+  expect translate_strict("DD/MM", day_js, java) == "dd/MM"
+  expect translate_strict("MM[DD]", day_js, unicode) == "MM'DD'"
+  expect translate_strict("MM'-'", java, day_js) == "MM-"
+
+  // Go would take this text for an hour.
+  only_year = Dialect(:example_date, [row("2006", "%Y")])
+  expect translate("2006 v3", only_year, go).losses == [:dropped_text("3")]
+}
+
+test "a pattern that the source refuses is refused, even if the target accepts it" {
+  error = PatternError { at: 3, fault: :unknown_code("%N") }
+  expect translate("%F %N", python, gnu_date) fails PatternError {
+    at: 3,
+    fault: :unknown_code("%N"),
+  }
+
+  expect error.text() == `"%N" at character 4 isn't in the dialect's table`
+}
+
 test "no letter that a table lacks gets through as text" {
   dialect = each(posix, glibc, python, gnu_date, unicode, java)
   prefix = if dialect.notation is :percent_code { "%" } else { "" }
@@ -147,7 +228,7 @@ test "a shorthand is written where it's the only code for one of its fields" {
   expect roughly("%-I:%M %P", glibc, target) == "LT"
 
   ruby = Dialect(:percent_code, posix.codes + [row("%v", "%e-%^b-%Y")])
-  expect report("%v %R", ruby, ruby) == ["%v %H:%M"]
+  expect report("%v %R", ruby, ruby) == ["%v %R"]
   expect report("%e-%^b-%Y %R", glibc, ruby) == ["%v %H:%M"]
 }
 
@@ -410,6 +491,25 @@ test "a table written by hand keeps the same promises" (
     expect after.filter(piece => piece is :literal(_))
       == before.filter(piece => piece is :literal(_))
   }
+}
+
+test "a pattern is unchanged in its own table, and only exact in another if it means the same" (
+  notation: Notation,
+  rows: List<Row>,
+  changed_rows: List<Row>,
+  picks: List<(u8, Letter)>,
+) {
+  from = by_hand(notation, rows, [])
+  words = picks.first_items(6)
+    .map(((n, letter)) => "{from.codes.get(Int(n) % 8)?.spelling else letter.spelling}")
+  pattern = words.join("")
+  before = parse(pattern, from) catch _ { return }
+  _ = warnings_of_unchanged(pattern, from, from)
+
+  // The earlier of two rows that are spelled alike is the one that's kept.
+  to = by_hand(each(notation, :repeated_letter(:java_apostrophes)), changed_rows + rows, [])
+  translation = translate(pattern, from, to)
+  expect translation.is_exact() == (parse(translation.pattern, to) == before)
 }
 
 // With so few parts, the shorthands of a random table often share fields, and hold one another.

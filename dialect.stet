@@ -133,6 +133,11 @@ internal fn Notation.reserves(self, c: Char) -> Bool {
   }
 }
 
+// Repeated letters are one kind, whatever their quoting.
+internal fn Notation.is_same_kind(self, other: Notation) -> Bool {
+  self == other or (self is :repeated_letter(_) and other is :repeated_letter(_))
+}
+
 // Returns the notation's quoting, if that's by apostrophes.
 internal fn Notation.apostrophes(self) -> Quoting? {
   if self is :repeated_letter(quoting) and quoting.opener == '\'' { quoting } else { none }

@@ -21,6 +21,8 @@ pub fn Outcome.written(self) -> Piece? {
   }
 }
 
+pub fn all_kept(pieces: [Piece]) -> List<Outcome> { pieces.map(piece => :kept(piece)) }
+
 pub fn written_pieces(outcomes: [Outcome]) -> List<Piece> {
   claim result == output_of(outcomes)
 
