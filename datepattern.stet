@@ -201,7 +201,12 @@ pub fn translate_in_parts(pattern: Str, from: Dialect, to: Dialect) -> Translati
   }
 
   pieces = parse(pattern, from)
-  written = cutter.write_parts(pieces, to)
+  written = if fields.has_field(pieces) and can_stay(pattern, pieces, from, to) {
+    cutter.WrittenParts { parts: [:pattern(pattern)], outcomes: all_kept(pieces) }
+  } else {
+    cutter.write_parts(pieces, to)
+  }
+
   old_mix_ups = mix_ups.find_mix_ups(pieces)
 
   TranslationInParts {

@@ -34,6 +34,28 @@ test "a pattern that loses nothing that parts would save is one part" {
     == ["[ at 15]"] + translate("%U at %k", python, go).warnings()
 }
 
+test "a pattern that comes back unchanged is the only part" {
+  expect cleanly("%F %T", posix, glibc) == "[%F %T]"
+  expect cleanly("LLLLML", java, java) == "[LLLLML]"
+
+  mixed = translate_in_parts("%G-%m-%d %R", posix, glibc)
+  expect mixed.is_exact() and mixed.parts == [:pattern("%G-%m-%d %R")]
+  expect mixed.mix_ups == [:week_year_with_month] and mixed.new_mix_ups == []
+}
+
+test "one that has no field is still text" {
+  text = translate_in_parts("100%%%n", posix, glibc)
+  expect text.is_exact() and text.parts == [:text("100%\n")]
+  expect text.warnings() == ["the pattern is only text, so it may be in another dialect"]
+  expect cleanly("", java, java) == ""
+}
+
+test "parts are rewritten if the target would refuse the pattern, or misread it" {
+  expect cleanly("%F %T.%f", python, gnu_date) == "[%Y-%m-%d %H:%M:%S.%6N]"
+  expect cleanly("uu-MM", java, unicode) == "[yy-MM]"
+  expect cleanly("2006 v3", table_of("2006=%Y", :example_date), go) == "[2006]< v3>"
+}
+
 test "a pattern isn't cut just to trade one lost field for another" {
   to = table_of("a=%H%d|.a=%d-%H")
   expect translate("%H%d-%H%H%d", posix, to).pattern == "a-a"
@@ -68,6 +90,10 @@ test "nothing follows a clipped fraction that may print nothing" {
 
   to = Dialect(:percent_code, [Code { spelling: "%f", pieces: parse(".%fZ", from) }])
   expect roughly("%fZ", from, to)[0] == "<Z>"
+
+  trimmed = Code("%L", :fraction, :trimmed_places(3))
+  with_trimmed = Dialect(:percent_code, python.codes + [trimmed], python.reserved)
+  expect cleanly("%S_%L.jpg", with_trimmed, go) == "[05_]1[.999]<.jpg>"
 }
 
 const no_week = "left out the week number counted from the first Sunday (zero-padded to 2), "
