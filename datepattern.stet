@@ -85,6 +85,10 @@ pub fn translate(pattern: Str, from: Dialect, to: Dialect) -> Translation fails 
       and is_faithful(result, before, after, to)
   }
 
+  claim if keeping.already_suits(pattern.char_list(), from, to) {
+    succeeds and result.pattern == pattern and result.is_exact() and result.new_mix_ups.is_empty()
+  }
+
   pieces = parse(pattern, from)
   written = if can_stay(pattern, pieces, from, to) {
     writer.Written { pattern, outcomes: all_kept(pieces) }
@@ -105,6 +109,9 @@ pub fn translate(pattern: Str, from: Dialect, to: Dialect) -> Translation fails 
 // It isn't enough that the target accepts the pattern. Java accepts Unicode's "uu", but cuts the
 // year to two digits.
 fn can_stay(pattern: Str, pieces: [Piece], from: Dialect, to: Dialect) -> Bool {
+  proved require reading(pattern.char_list(), from) is some(meant) and meant == pieces
+  claim result == keeping.already_suits(pattern.char_list(), from, to)
+
   if not from.notation.is_same_kind(to.notation) { return false }
   in_target = parse(pattern, to) catch _ { return false }
   in_target == pieces
@@ -198,6 +205,16 @@ pub fn translate_in_parts(pattern: Str, from: Dialect, to: Dialect) -> Translati
   claim if succeeds {
     reading(pattern.char_list(), from) is some(before)
       and is_faithful_in_parts(result, before, parts.joined(result.parts, to), to)
+  }
+
+  claim if keeping.already_suits(pattern.char_list(), from, to)
+      and reading(pattern.char_list(), from) is some(before)
+      and not fields.is_only_text(before) {
+    succeeds
+      and result.parts is [:pattern(only)]
+      and only == pattern
+      and result.is_exact()
+      and result.new_mix_ups.is_empty()
   }
 
   pieces = parse(pattern, from)

@@ -5,6 +5,17 @@ import ./fields { Piece }
 import ./grammar { begins_codes, is_letter, opens_quote, reading, reads_as, spelled }
 import ./outcome { Outcome }
 
+// The tables are of one kind, and the pattern is valid and means the same in both. Its very
+// spelling then has to be kept.
+pub spec fn already_suits(chars: [Char], from: Dialect, to: Dialect) -> Bool {
+  (from.notation, to.notation) is (:percent_code, :percent_code)
+      | (:repeated_letter(_), :repeated_letter(_))
+      | (:example_date, :example_date)
+    and reading(chars, from) is some(before)
+    and reading(chars, to) is some(after)
+    and after == before
+}
+
 pub spec fn keeps_text(outcomes: [Outcome], target: Dialect) -> Bool {
   every outcome in outcomes {
     if outcome is :dropped(:literal(c)) { not can_protect(c, target) }

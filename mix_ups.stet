@@ -39,6 +39,7 @@ pub fn find_mix_ups(pieces: [Piece]) -> List<MixUp> {
 // it isn't because the pattern is in another dialect.
 pub fn find_new_mix_ups(written: [Piece], old_mix_ups: [MixUp]) -> List<MixUp> {
   claim has_no_repeats(result)
+  claim if old_mix_ups == find_mix_ups(written) { result.is_empty() }
 
   find_mix_ups(written).filter(mix_up => mix_up is not :no_fields and not old_mix_ups.has(mix_up))
 }

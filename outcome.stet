@@ -21,7 +21,12 @@ pub fn Outcome.written(self) -> Piece? {
   }
 }
 
-pub fn all_kept(pieces: [Piece]) -> List<Outcome> { pieces.map(piece => :kept(piece)) }
+pub fn all_kept(pieces: [Piece]) -> List<Outcome> {
+  claim accounts_for(result, pieces) and output_of(result) == pieces
+  claim every outcome in result { outcome is :kept(_) }
+
+  pieces.map(piece => :kept(piece))
+}
 
 pub fn written_pieces(outcomes: [Outcome]) -> List<Piece> {
   claim result == output_of(outcomes)

@@ -1,8 +1,10 @@
 // Rules that follow from the claims on the package's calls, in a caller's terms.
 
-import ./datepattern { Dialect, MixUp, Piece, parse, translate, translate_in_parts }
+import ./datepattern {
+  Dialect, MixUp, Piece, parse, translate, translate_in_parts, translate_strict,
+}
 import ./grammar { reading }
-import ./keeping { can_protect }
+import ./keeping { already_suits, can_protect }
 import ./mix_ups
 import ./outcome { Outcome, accounts_for, output_of }
 import ./parts { joined }
@@ -45,6 +47,30 @@ pub proof fn mix_ups_are_told_apart(pattern: Str, from: Dialect, to: Dialect) {
 
   claim if translate(pattern, from, to) returns translation {
     mix_ups.has_no_repeats(translation.mix_ups + translation.new_mix_ups)
+  }
+}
+
+pub proof fn own_table_changes_nothing(pattern: Str, dialect: Dialect) {
+  claim if parse(pattern, dialect) returns _ {
+    translate(pattern, dialect, dialect) returns translation
+      and translation.pattern == pattern
+      and translation.is_exact()
+  }
+}
+
+// A pattern that's left alone draws just the mix-ups that it has in the target.
+pub proof fn unchanged_pattern_is_warned_of(pattern: Str, from: Dialect, to: Dialect) {
+  require already_suits(pattern.char_list(), from, to)
+  claim if translate(pattern, from, to) returns translation and parse(pattern, to) returns pieces {
+    translation.mix_ups == mix_ups.find_mix_ups(pieces)
+  }
+}
+
+// Only a mix-up keeps the strict translation from returning it.
+pub proof fn unchanged_pattern_passes_strictly(pattern: Str, from: Dialect, to: Dialect) {
+  require already_suits(pattern.char_list(), from, to)
+  claim if translate(pattern, from, to) returns translation and translation.mix_ups.is_empty() {
+    translate_strict(pattern, from, to) returns same and same == pattern
   }
 }
 
