@@ -44,6 +44,16 @@ An exact translation has the same fields, but two formatters can still print the
 
 NOTES.md has the finer rules.
 
+## When a pattern comes back unchanged
+You get your pattern back character for character if all of these hold:
+- Both tables are of the same kind: percent codes, repeated letters (with any quoting) or example dates. Tables written by hand count too.
+- Both accept it, so it wouldn't be refused with either as the source.
+- Both read it as the same fields and literals. Java's `uu` is a two-digit year and Unicode's isn't, so from `java` to `unicode` it becomes `yy`.
+
+So `%F %T` is unchanged from `posix` to `glibc`, and so is any valid pattern in its own table. It's exact and has no `new_mix_ups`, but its own `mix_ups` are still reported, and `translate_strict` fails if it has one. In parts it's the only part if it has a field, and otherwise it's just text.
+
+Any other pattern is rewritten as a whole, with its shorthands written out. From `python` to `gnu_date`, `%F %T.%f` becomes `%Y-%m-%d %H:%M:%S.%6N`.
+
 ## Translating into parts
 No Go pattern can say `s3://logs/%Y`, since Go takes the `3` for an hour. `translate_in_parts` cuts such a pattern into parts. Format each with the same moment, and join the results.
 
@@ -101,7 +111,7 @@ To write your own, give a notation and a row for each code. fields.stet lists th
 
 ```stet
 import local/datepattern { Code, Dialect, translate_strict }
-import local/datepattern/dialects { glibc }
+import local/datepattern/dialects { glibc, java }
 
 fn main() {
   day_js = Dialect(:repeated_letter(:brackets), [
@@ -113,7 +123,7 @@ fn main() {
 
   // A table can also add to another.
   ruby = Dialect(:percent_code, glibc.codes + [Code("%L", :fraction, :places(3))], glibc.reserved)
-  Console.print(translate_strict("%S.%L", ruby, ruby))  // %S.%L
+  Console.print(translate_strict("ss.SSS", java, ruby))  // %S.%L
 }
 ```
 - The notation is `:percent_code`, `:example_date`, or `:repeated_letter` with `:apostrophes`, `:java_apostrophes`, `:brackets` or `:backslash`.
@@ -125,6 +135,7 @@ fn main() {
 These hold for every pattern and every pair of tables, including your own. "Reads back" means by the rules in grammar.stet, which shares no code with the reader.
 - `parse` reads a pattern just as those rules say, in each notation and each kind of quoting.
 - A translation marked exact reads back as the same fields and literals.
+- A pattern that meets the three conditions for coming back unchanged does so, and is exact, with no new mix-ups. Any valid pattern meets them in its own table. It draws the same mix-ups as ever, and `translate_strict` returns it if there are none. In parts it's the only part, if it has a field.
 - Every translation, exact or not, reads back as the old pattern's pieces in order, each of them kept, dropped, or (for a field) replaced by one field. So literal text never turns into a field, and adjacent fields never merge.
 - The losses name each field and each character that was dropped or replaced, once and in order, and nothing else. A field is only replaced by another style of itself, or by one that NOTES.md lists as counting the same thing. A calendar year, a month or a day of the month or year always keeps its meaning.
 - Another style of the same field counts as a nearer stand-in than any other field. That the writer then picks the nearest is only tested.
@@ -150,10 +161,11 @@ Parts are read back one at a time, and joined without what's clipped. Then:
 The proofs stop at the tables and at grammar.stet. They can't show that those describe your formatter.
 
 ## What's only tested
-- That the included tables, and the rules in grammar.stet, agree with the real formatters. test/real_formatters.py compares about 200,000 patterns, at three moments each, with glibc, Python, GNU date, ICU, Java and Go, in English. `posix` is only compared with glibc. Brackets and backslashes are compared with small imitations of Day.js and PHP, and not with those programs. If the tools for ICU, Java or Go are missing, it checks the rest, and then reports itself as skipped. Each of their codes is also tested against a recording of what they printed, which needs no tools.
-- That a translation keeps what it can in the other cases, and picks the nearest stand-in. Those cases include fields that touch, fields that the target only has in a shorthand, Go's fractions, and text that could begin one of Go's codes (as `-`, `.` and `,` can) with the fields beside it. The writer looks one piece ahead, so where several codes collide (as in `LLLLML`) or two shorthands overlap, it may report a loss that a full search would avoid.
+- That the included tables, and the rules in grammar.stet, agree with the real formatters. test/real_formatters.py compares about 250,000 patterns, at three moments each, with glibc, Python, GNU date, ICU, Java and Go, in English. `posix` is only compared with glibc. Brackets and backslashes are compared with small imitations of Day.js and PHP, and not with those programs. If the tools for ICU, Java or Go are missing, it checks the rest, and then reports itself as skipped. Each of their codes is also tested against a recording of what they printed, which needs no tools.
+- How a rewritten pattern is spelled, and that its shorthands are written out.
+- That a translation keeps what it can in the other cases, and picks the nearest stand-in. Those cases include fields that touch, fields that the target only has in a shorthand, Go's fractions, and text that could begin one of Go's codes (as `-`, `.` and `,` can) with the fields beside it. The writer looks one piece ahead, so where several codes collide (as in a rewritten `LLLLML`) or two shorthands overlap, it may report a loss that a full search would avoid.
 - Where parts are cut, which code is clipped, and what becomes of a field that has no code of its own, such as a fraction in Go. Looking one piece ahead can cost a needless cut. It's also only tested that a clip takes none of your text from what's printed when a fraction prints nothing. test/real_formatters.py formats and joins about 1,700 lists of parts.
 - That ordinary layouts, and any code before a space, meet the conditions for standing apart in the included tables.
 - How dropped characters are grouped into losses, the cause that a loss gives, the code or quote that an error names, the wording of warnings, the order within each list of mix-ups, and which patterns draw the mix-ups that aren't named above.
-- That the time it takes is proportional to the pattern's size. A megabyte takes from a second or two to half a minute, depending on its fields, and two or three times as long in parts. It can be quadratic for a hand-written table that quotes with apostrophes and also has one in `unless_before` or a reserved spelling, where 60 KB took a second.
+- That the time it takes is proportional to the pattern's size. A megabyte takes from a second or two to half a minute, depending on its fields, and two or three times as long in parts. One that comes back unchanged takes under a second. It can be quadratic for a hand-written table that quotes with apostrophes and also has one in `unless_before` or a reserved spelling, where 60 KB took a second.
 - That the examples here print what's shown below them. slow/readme.py runs them, and isn't in the gate, since adding the package proves it again.
