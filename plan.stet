@@ -30,6 +30,8 @@ pub fn plan_steps(pieces: [Piece], dialect: Dialect) -> List<Step> {
   var choices = choose_steps(pieces, dialect), backward = List<Step>()
   while choices.pop() is some(choice) {
     decreases choices.size
+
+    // Each choice that's left is still the last step for the pieces up to its own.
     invariant are_choices_for(choices, pieces, dialect)
     invariant accounts_for(outcomes_of(backward.reversed()), pieces[choices.size..])
 
