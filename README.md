@@ -38,6 +38,7 @@ A `Translation` has the new `pattern`, and three lists that `warnings()` puts in
 
 An exact translation has the same fields, but two formatters can still print them differently. It assumes that:
 - both use the same language and the Gregorian calendar, which ICU doesn't in Thailand or before 1582
+- both have the same words for a name, which they often don't for zones. In Kolkata, `%Z` prints `IST` and ICU's `z` prints `GMT+5:30`.
 - the year is from 1000 to 9999
 - the UTC offset is whole minutes, as every zone's has been since 1972
 - both keep enough of a fraction. ICU only keeps milliseconds, so its `SSSSSS` prints `123000` where `%f` prints `123456`.
@@ -132,40 +133,57 @@ fn main() {
 - A third argument to `Dialect` lists spellings that mean something to the formatter and have no row, so that they're never left as bare text. One is refused wherever it's longer than the code that matches there. **An example-date table has to list all of its formatter's codes,** as rows or there, since anything else is taken for text. When you add to an included table, pass on its `reserved` there.
 
 ## What's proved
-These hold for every pattern and every pair of tables, including your own. "Reads back" means by the rules in grammar.stet, which shares no code with the reader.
+These hold for every pattern and every pair of tables, including your own. "Reads back" means by the tables and the rules in grammar.stet, which shares no code with the reader. The proofs can't show that those describe your formatter, and say nothing of what it prints.
+
+**Reading a pattern**
 - `parse` reads a pattern just as those rules say, in each notation and each kind of quoting.
-- A translation marked exact reads back as the same fields and literals.
-- A pattern that meets the three conditions for coming back unchanged does so, and is exact, with no new mix-ups. Any valid pattern meets them in its own table. It draws the same mix-ups as ever, and `translate_strict` returns it if there are none. In parts it's the only part, if it has a field.
-- Every translation, exact or not, reads back as the old pattern's pieces in order, each of them kept, dropped, or (for a field) replaced by one field. So literal text never turns into a field, and adjacent fields never merge.
-- The losses name each field and each character that was dropped or replaced, once and in order, and nothing else. A field is only replaced by another style of itself, or by one that NOTES.md lists as counting the same thing. A calendar year, a month or a day of the month or year always keeps its meaning.
-- Another style of the same field counts as a nearer stand-in than any other field. That the writer then picks the nearest is only tested.
-- A target that quotes with apostrophes or backslashes keeps all text. One with percent codes keeps all that begins no reserved spelling, and one with brackets keeps all but perhaps `]`. Any target keeps a character that begins none of its codes, quotes or reserved spellings.
-- A field is kept if the target has a code for just that field, and it stands apart: on each side is the pattern's end or text that the target is sure to keep, as above, and the text after it can't run into that code. A pattern of only such fields and text translates exactly. keeping.stet has the conditions.
-- A week-based year and a month, anywhere in the old pattern or the new one, always draw a warning. `%c` and `%x` count as a month.
-- So does a week-based year with a calendar quarter, a day of the month or a day of the year. A calendar year with an ISO or locale's week number draws one unless the pattern has a week-based year too. A week-based year with `%U`'s or `%W`'s week number draws one unless the pattern has a calendar year too.
-- A 12-hour clock without AM/PM always draws a warning. So does a 24-hour clock with it, unless the pattern has a 12-hour clock too.
-- `new_mix_ups` has just the mix-ups that the new pattern would draw if you passed it in, less those in `mix_ups` and "the pattern is only text". `mix_ups` depends on the old pattern alone, and no mix-up is reported twice.
 - Outside quotes, a percent code, a run of letters or a reserved spelling that no row covers is refused, and never passed on as text.
-- `parse` and `translate` fail only for that or for an unfinished quote, and the error points at the first one. `translate_strict` succeeds just when there's no warning.
+- `parse` and `translate` fail only for that or for an unfinished quote, and the error points at the first one.
 - `Dialect(…)` keeps your rows as you gave them. It refuses a table just if a code is repeated or doesn't suit the notation.
+
+**Translating it**
+- A translation marked exact reads back as the same fields and literals.
+- Every translation, exact or not, reads back as the old pattern's pieces in order, each of them kept, dropped, or (for a field) replaced by one field. So literal text never turns into a field, and adjacent fields never merge.
+- The losses name each field and each character that was dropped or replaced, once and in order, and nothing else.
+- A field is only replaced by another style of itself, or by one that NOTES.md lists as counting the same thing. A calendar year, a month, or a day of the month or year can be dropped or change its style, but never becomes another field.
+- Another style of the same field is ranked as a nearer stand-in than any other field. That the nearest is then picked is only tested.
+- A pattern that meets the three conditions above comes back unchanged and exact, with no new mix-ups. Any pattern that a table accepts meets them when it's translated into that table. Its own mix-ups are still reported, and `translate_strict` returns it if there are none.
+- `translate_strict` succeeds just when there's no warning.
 - `translate` and `translate_in_parts` always finish, and never panic.
 
+**What's sure to be kept**
+- A target that quotes with apostrophes or backslashes keeps all text. One with brackets keeps all but perhaps `]`, and one with percent codes keeps each character that begins no reserved spelling. Any target keeps a character that begins none of its codes, quotes or reserved spellings.
+- A field is kept if the target has a code for just that field, and it stands apart. That means that on each side is the pattern's end or text that's sure to be kept, and the text after it can't run into that code. keeping.stet has the conditions.
+- A pattern of only such fields and text translates exactly. That doesn't cover `%Y-%m-%d` into Go, where `-` can begin a code, so that's only tested.
+
+**Warnings**
+
+Each of these always draws a warning, wherever its fields are in the old pattern or the new one. `%c` and `%x` count as a month, but not as a year or any other field.
+- A week-based year with a month, a calendar quarter, a day of the month or a day of the year.
+- A calendar year with an ISO or locale's week number, unless the pattern has a week-based year too.
+- A week-based year with `%U`'s or `%W`'s week number, unless the pattern has a calendar year too.
+- A 12-hour clock without AM/PM.
+- A 24-hour clock with AM/PM, unless the pattern has a 12-hour clock too.
+
+`mix_ups` depends on the old pattern alone. `new_mix_ups` has just those that the new pattern would draw if you passed it in, less those in `mix_ups` and "the pattern is only text". No mix-up is reported twice.
+
+**Parts**
+
 Parts are read back one at a time, and joined without what's clipped. Then:
-- They have just your pattern's text, in order. None is lost or turned into a field.
+- They have just your pattern's text, in order. None is lost or turned into a field. A trimmed fraction, such as Go's `.999`, still prints no separator at a whole second.
 - A field that has a code of its own in the target is kept, whatever stands beside it. The losses name each field that isn't kept, once and in order, and nothing else.
 - If they're marked exact, they're the same fields and literals as your pattern.
+- A pattern that meets the three conditions for coming back unchanged is the only part, if it has a field.
 - A text part is never empty or next to another, and a pattern always has a field. A clip's count is just the length of the text before its pattern's first field.
-- `mix_ups` is the same as `translate`'s, and `new_mix_ups` is what one pattern with all their pieces would draw.
+- `mix_ups` is the same as `translate`'s, and `new_mix_ups` is worked out as above, with all the parts taken as one new pattern.
 - `translate_in_parts` fails just when `translate` does, with the same error.
-
-The proofs stop at the tables and at grammar.stet. They can't show that those describe your formatter.
 
 ## What's only tested
 - That the included tables, and the rules in grammar.stet, agree with the real formatters. test/real_formatters.py compares about 250,000 patterns, at three moments each, with glibc, Python, GNU date, ICU, Java and Go, in English. `posix` is only compared with glibc. Brackets and backslashes are compared with small imitations of Day.js and PHP, and not with those programs. If the tools for ICU, Java or Go are missing, it checks the rest, and then reports itself as skipped. Each of their codes is also tested against a recording of what they printed, which needs no tools.
 - How a rewritten pattern is spelled, and that its shorthands are written out.
 - That a translation keeps what it can in the other cases, and picks the nearest stand-in. Those cases include fields that touch, fields that the target only has in a shorthand, Go's fractions, and text that could begin one of Go's codes (as `-`, `.` and `,` can) with the fields beside it. The writer looks one piece ahead, so where several codes collide (as in a rewritten `LLLLML`) or two shorthands overlap, it may report a loss that a full search would avoid.
 - Where parts are cut, which code is clipped, and what becomes of a field that has no code of its own, such as a fraction in Go. Looking one piece ahead can cost a needless cut. It's also only tested that a clip takes none of your text from what's printed when a fraction prints nothing. test/real_formatters.py formats and joins about 1,700 lists of parts.
-- That ordinary layouts, and any code before a space, meet the conditions for standing apart in the included tables.
+- That some ordinary layouts, and any code before a space, meet the conditions for standing apart in the included tables.
 - How dropped characters are grouped into losses, the cause that a loss gives, the code or quote that an error names, the wording of warnings, the order within each list of mix-ups, and which patterns draw the mix-ups that aren't named above.
 - That the time it takes is proportional to the pattern's size. A megabyte takes from a second or two to half a minute, depending on its fields, and two or three times as long in parts. One that comes back unchanged takes under a second. It can be quadratic for a hand-written table that quotes with apostrophes and also has one in `unless_before` or a reserved spelling, where 60 KB took a second.
 - That the examples here print what's shown below them. slow/readme.py runs them, and isn't in the gate, since adding the package proves it again.
