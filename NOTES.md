@@ -1,10 +1,7 @@
 # Notes
 
 ## Open questions
-- Should a pattern come back unchanged if the target accepts it, but reads it as something else?
-  Unicode's `uu` is the whole year and Java's is its last two digits, and `''''` is two apostrophes in
-  the one and one in the other. Calling such a pattern exact would break rule 1, so for now it's
-  translated like any other.
+None.
 
 ## Rules that must always hold
 1. A translation marked exact reads back as the same fields and literals.
@@ -49,6 +46,8 @@
   week-based year too. Nor does a week-based year beside the week of the month.
 - A week-based year beside `%U` or `%W` draws a warning, unless the pattern has a calendar year too.
   `%c`, `%x` and a century don't count as one. One year can draw two different warnings.
+- A pattern that the target accepts, but reads as something else, is translated like any other. So
+  Java's `uu` becomes Unicode's `yy`, and its `''''` becomes `''`.
 - In a pattern that's rewritten, shorthands are written out, so `%F` becomes `%Y-%m-%d`. The target's
   shorthand is only used where it holds a field that has no code of its own.
 - A literal that the target can't protect, such as the `1` of `Q1` in an example date, is left out and
