@@ -364,6 +364,52 @@ test "several mix-ups that are brought in come in the usual order" {
     == [:calendar_year_with_week, :fraction_without_second]
 }
 
+// The new pattern and then the warnings, of a translation that has to be exact. Parts and the
+// strict translation have to agree with it.
+fn exact_report(pattern: Str, from: Dialect, to: Dialect) -> List<Text> {
+  translation = translate(pattern, from, to)
+  expect translation.is_exact() and translation.new_mix_ups == []
+
+  in_parts = translate_in_parts(pattern, from, to)
+  expect in_parts.parts == [:pattern(translation.pattern)]
+  expect in_parts.warnings() == translation.warnings()
+
+  if translation.warnings().is_empty() {
+    expect translate_strict(pattern, from, to) == translation.pattern
+  } else {
+    expect translate_strict(pattern, from, to) fails HasWarnings { .. }
+  }
+
+  [translation.pattern] + translation.warnings()
+}
+
+const name_for_hour = "a month's name stands in a time, where the hour was probably meant"
+
+const epoch_for_second =
+  "the seconds since 1970 follow the minute, where the second was probably meant"
+
+const date_for_day = "a whole date stands in a date, where the day was probably meant"
+
+test "%h for %H draws a warning" {
+  expect exact_report("%F %h:%M", glibc, java) == ["yyyy-MM-dd MMM:mm", name_for_hour]
+  expect exact_report("%F %h:%m", glibc, java) == ["yyyy-MM-dd MMM:MM", name_for_hour]
+  expect exact_report(each("%d/%b/%Y:%H:%M:%S", "%d/%b:%H:%M"), glibc, java)[1..] == []
+}
+
+test "%s for %S draws a warning" {
+  pattern = each("%F %H:%M:%s", "%Y%m%d%H%M%s")
+  expect exact_report(pattern, glibc, gnu_date) == [pattern, epoch_for_second]
+  expect exact_report("%h:%M:%s", glibc, gnu_date) == ["%h:%M:%s", name_for_hour, epoch_for_second]
+  expect exact_report(each("%Y%m%d-%H%M-%s", "%F %T:%s"), glibc, gnu_date)[1..] == []
+}
+
+test "%D for %d draws a warning" {
+  expect exact_report("%Y-%m-%D", posix, java) == ["yyyy-MM-MM/dd/yy", date_for_day]
+  expect exact_report(each("%b %D, %Y", "%D/%m/%Y"), posix, java)[1..] == [date_for_day]
+  expect exact_report("yyyy-MM-MM/dd/yy", java, posix)[1..] == [date_for_day]
+  expect exact_report(each("%D %T", "%F (%D)", "%D (%B)"), posix, java)[1..] == []
+}
+
 test "a strict translation fails on any warning" {
   expect translate_strict("%d %b %Y", posix, java) == "dd MMM yyyy"
   expect translate_strict("%e", posix, unicode) fails HasWarnings { .. }
