@@ -1,9 +1,10 @@
 import ./fields { Style, field }
 import ./reader { read_pattern }
 import ./tables/letters { java }
-import ./tables/strftime { posix }
+import ./tables/strftime { glibc, posix }
 
 fn in_java(pattern: Str) -> List<MixUp> { find_mix_ups(read_pattern(pattern, java)) }
+fn in_glibc(pattern: Str) -> List<MixUp> { find_mix_ups(read_pattern(pattern, glibc)) }
 fn in_posix(pattern: Str) -> List<MixUp> { find_mix_ups(read_pattern(pattern, posix)) }
 
 test "a week-based year with a month is a mix-up, even beside a calendar year" {
@@ -89,4 +90,17 @@ test "a minute or a month is named just when it's in the other's place" {
   found = in_java(pattern)
   expect found.has(:minute_in_date) == (in_date == "mm")
   expect found.has(:month_in_time) == (in_time == "MM")
+}
+
+test "a timestamp draws a warning if any code from its month to its second is in the wrong case" {
+  halves: List<Text> = [
+    each("%Y-%m-%d", "%Y%m%d", "%d.%m.%Y", "%m/%d/%y", "%a, %d %B %Y", "%b %d, %Y"),
+    each("%H:%M:%S", "%H:%M", "%H:%M:%S %z"),
+  ]
+
+  sound = each(halves, halves.reversed()).join(each(" ", "T", "_"))
+  expect in_glibc(sound) == []
+
+  (meant, typed) = each(("%m", "%M"), ("%d", "%D"), ("%H", "%h"), ("%M", "%m"), ("%S", "%s"))
+  if sound.contains(meant) { expect in_glibc(sound.replace(meant, typed)) != [] }
 }
