@@ -61,6 +61,10 @@ None.
 - A minute belongs after an hour or before a second. A month number there draws a warning, and so does
   a minute that's elsewhere and beside a year or a day. One that could be right, as in `HH MM/dd`,
   only draws it if the pattern has that field twice.
+- A month's name, a colon and then a minute or a month's number draw a warning, as in `%h:%M`.
+- So do a minute, a colon or nothing, and then the seconds since 1970, as in `%M:%s`.
+- So does a date just as `%D` writes it, if the pattern has another month and another calendar year
+  but no other day of the month. `%c`, `%x` and a century count for nothing there.
 - A 24-hour clock beside an AM/PM marker draws no warning if the pattern has a 12-hour clock too.
 - A pattern of only text draws a warning, since it's probably in another dialect. An empty one
   doesn't, and nor does a new pattern that the translation left with only text.

@@ -75,6 +75,10 @@ internal fn Style.is_number(self) -> Bool {
   self is :unpadded | :zero_padded(_) | :space_padded(_) | :ordinal
 }
 
+internal fn Style.is_name(self) -> Bool {
+  self is :name(_) | :standalone_name(_) | :upper_case_name(_) | :lower_case_name(_)
+}
+
 pub data Field { meaning: Meaning, style: Style }
 
 // A pattern is a list of these. Text is kept a character at a time, so that two patterns which say

@@ -14,6 +14,9 @@ pub table MixUp                | explanation: Str {
   hour_12_without_am_pm        | "a 12-hour clock has no AM/PM marker, so morning and evening look the same"
   hour_24_with_am_pm           | "a 24-hour clock has an AM/PM marker"
   no_fields                    | "the pattern is only text, so it may be in another dialect"
+  month_name_in_time           | "a month's name stands in a time, where the hour was probably meant"
+  unix_seconds_after_minute    | "the seconds since 1970 follow the minute, where the second was probably meant"
+  whole_date_in_date           | "a whole date stands in a date, where the day was probably meant"
 }
 
 pub MixUp is Shown {
@@ -115,18 +118,37 @@ fn applies(mix_up: MixUp, pieces: [Piece]) -> Bool {
     :day_of_year_with_month =>
       has(pieces, [:day_of_year]) and has(pieces, [:month]) and not has(pieces, [:day])
     :minute_in_date => has_minute_in_date(fields_in(pieces))
-    :month_in_time => has_month_in_time(fields_in(pieces)) or has_month_by_colon(pieces)
+    :month_in_time => has_month_in_time(fields_in(pieces)) or occurs(pieces, begins_month_by_colon)
     :fraction_without_second =>
       has(pieces, [:fraction]) and has(pieces, [:minute]) and not has(pieces, [:second])
     :hour_12_without_am_pm => has(pieces, hours_12) and not has(pieces, [:am_pm])
     :hour_24_with_am_pm =>
       has(pieces, hours_24) and has(pieces, [:am_pm]) and not has(pieces, hours_12)
     :no_fields => not pieces.is_empty() and pieces.all(piece => piece is :literal(_))
+    :month_name_in_time => occurs(pieces, begins_month_name_in_time)
+    :unix_seconds_after_minute => occurs(pieces, begins_minute_and_unix_seconds)
+    :whole_date_in_date => occurs(pieces, begins_whole_date)
+      and count_of(pieces, :month) > 1
+      and count_of(pieces, :year) > 1
+      and count_of(pieces, :day) == 1
   }
 }
 
 fn has(pieces: [Piece], meanings: [Meaning]) -> Bool {
   pieces.any(piece => piece is :field(found) and meanings.has(found.meaning))
+}
+
+fn count_of(pieces: [Piece], meaning: Meaning) -> Size {
+  pieces.count(piece => piece is :field(found) and found.meaning == meaning)
+}
+
+// Says whether the pieces from some place onward pass the test.
+fn occurs(pieces: [Piece], begins: pure fn([Piece]) -> Bool) -> Bool {
+  for at in 0..pieces.size {
+    if begins(pieces[at..]) { return true }
+  }
+
+  false
 }
 
 fn fields_in(pieces: [Piece]) -> List<Field> {
@@ -176,14 +198,41 @@ fn is_one_of(fields: [Field], at: Int, meanings: [Meaning]) -> Bool {
 }
 
 // As in "HH:MM" and "MM:ss", where the colon shows that it's a time, whatever is around it.
-fn has_month_by_colon(pieces: [Piece]) -> Bool {
-  for at in 0..pieces.size {
-    [:field(left), :literal(':'), :field(right), ..] = pieces[at..] else continue
-    if hours.has(left.meaning) and is_month_number(right) { return true }
-    if is_month_number(left) and right.meaning is :second { return true }
-  }
+fn begins_month_by_colon(pieces: [Piece]) -> Bool {
+  [:field(left), :literal(':'), :field(right), ..] = pieces else return false
+  (hours.has(left.meaning) and is_month_number(right))
+    or (is_month_number(left) and right.meaning is :second)
+}
 
-  false
+// As in "%h:%M" and "%h:%m".
+fn begins_month_name_in_time(pieces: [Piece]) -> Bool {
+  [:field(left), :literal(':'), :field(right), ..] = pieces else return false
+  left.meaning is :month
+    and left.style.is_name()
+    and (right.meaning is :minute or is_month_number(right))
+}
+
+// As in "%M:%s" and "%M%s".
+fn begins_minute_and_unix_seconds(pieces: [Piece]) -> Bool {
+  joined_pair(pieces, [':']) is some((:minute, :unix_seconds))
+}
+
+// Returns what the two fields at the front mean, if one separator or nothing is between them.
+fn joined_pair(pieces: [Piece], separators: [Char]) -> (Meaning, Meaning)? {
+  match pieces {
+    [:field(left), :field(right), ..] => (left.meaning, right.meaning)
+    [:field(left), :literal(c), :field(right), ..] if separators.has(c) =>
+      (left.meaning, right.meaning)
+    else => none
+  }
+}
+
+// The date is just as "%D" writes it.
+fn begins_whole_date(pieces: [Piece]) -> Bool {
+  pieces is [:field(month), :literal('/'), :field(day), :literal('/'), :field(year), ..]
+    and month == Field { meaning: :month, style: :zero_padded(2) }
+    and day == Field { meaning: :day, style: :zero_padded(2) }
+    and year == Field { meaning: :year, style: :last_two_digits }
 }
 
 fn is_month_number(field: Field) -> Bool { field.meaning is :month and field.style.is_number() }

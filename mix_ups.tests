@@ -104,3 +104,28 @@ test "a timestamp draws a warning if any code from its month to its second is in
   (meant, typed) = each(("%m", "%M"), ("%d", "%D"), ("%H", "%h"), ("%M", "%m"), ("%S", "%s"))
   if sound.contains(meant) { expect in_glibc(sound.replace(meant, typed)) != [] }
 }
+
+test "any name of a month is a slip before a colon and a minute or a month's number" {
+  name = each("%b", "%B", "%^b", "%OB")
+  expect in_glibc("{name}:{each("%M", "%-M", "%m", "%_m")}") == [:month_name_in_time]
+  expect in_glibc(name + each("%M", " %M", "::%M", ":%b", ":%d")) == []
+  expect in_glibc(each("%a:%M", "%m:%M", "%M:%b")) == []
+}
+
+test "the seconds since 1970 are only a slip straight after a minute, or its colon" {
+  expect in_glibc(each("%M%s", "%-M:%s", "%R:%s")) == [:unix_seconds_after_minute]
+  expect in_glibc(each("%M %s", "%M.%s", "%M::%s", "%s:%M", "%H:%s")) == []
+}
+
+test "a whole date is only a slip as %D writes it, where just the day is missing" {
+  expect in_glibc(each("%y %B %D", "%m/%0d/%y of %-m, %Y", "%Y-%m-%D %x")) == [:whole_date_in_date]
+  expect in_glibc("%Y-%m " + each("%m/%d/%Y", "%-m/%d/%y", "%m/%e/%y", "%m-%d-%y", "%d/%m/%y"))
+    == []
+  expect in_glibc("%D " + each("%Y", "%m", "%C %m", "%Y %x", "%m %c", "%D", "%Y %m %e")) == []
+}
+
+test "a slip of case is found whatever surrounds it" (before: List<Piece>, after: List<Piece>) {
+  found = find_mix_ups(before + read_pattern("%Y-%m-%D %h:%M:%s", glibc) + after)
+  expect found.has(:month_name_in_time) and found.has(:unix_seconds_after_minute)
+  expect found.has(:whole_date_in_date) == not has(before + after, [:day])
+}
