@@ -410,6 +410,16 @@ test "%D for %d draws a warning" {
   expect exact_report(each("%D %T", "%F (%D)", "%D (%B)"), posix, java)[1..] == []
 }
 
+test "%c or %x with a week number draws the same warning as a calendar year" {
+  pattern = each("%x W%V", "%c W%V")
+  expect exact_report(pattern, posix, glibc) == [pattern, wrong_year]
+  expect exact_report(each("%x W%U", "%X W%V"), posix, glibc)[1..] == []
+
+  with_month = MixUp.week_year_with_month.text()
+  expect exact_report("%x %G-W%V", posix, glibc)[1..] == [with_month]
+  expect exact_report("%x %G-%U", posix, glibc)[1..] == [with_month, wrong_week]
+}
+
 test "a strict translation fails on any warning" {
   expect translate_strict("%d %b %Y", posix, java) == "dd MMM yyyy"
   expect translate_strict("%e", posix, unicode) fails HasWarnings { .. }
