@@ -90,7 +90,7 @@ spec fn has_24_hour_clock(pieces: [Piece]) -> Bool {
   shows(pieces, :hour_0_to_23) or shows(pieces, :hour_1_to_24)
 }
 
-spec fn shows(pieces: [Piece], meaning: Meaning) -> Bool {
+pub spec fn shows(pieces: [Piece], meaning: Meaning) -> Bool {
   any piece in pieces { piece is :field(found) and found.meaning == meaning }
 }
 

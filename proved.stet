@@ -5,7 +5,7 @@ import ./datepattern {
 }
 import ./grammar { reading }
 import ./keeping { already_suits, can_protect }
-import ./mix_ups
+import ./mix_ups { shows }
 import ./outcome { Outcome, accounts_for, output_of }
 import ./parts { joined }
 import ./refusals
@@ -17,6 +17,22 @@ pub proof fn new_pattern_is_warned_of(pattern: Str, from: Dialect, to: Dialect) 
       and mix_ups.mixes_week_year_and_month(after) {
     translation.mix_ups.has(:week_year_with_month)
   }
+}
+
+// `%c` and `%x` show the calendar year, which these weeks don't belong to. Nothing excuses that,
+// in the old pattern or the new one.
+pub proof fn local_date_with_week_is_warned_of(pattern: Str, from: Dialect, to: Dialect) {
+  claim if translate(pattern, from, to) returns translation
+      and reading(pattern.char_list(), from) is some(before)
+      and reading(translation.pattern.char_list(), to) is some(after)
+      and (has_local_date_and_week(before) or has_local_date_and_week(after)) {
+    translation.mix_ups.size + translation.new_mix_ups.size > 0
+  }
+}
+
+spec fn has_local_date_and_week(pieces: [Piece]) -> Bool {
+  (shows(pieces, :local_date) or shows(pieces, :local_date_time))
+    and (shows(pieces, :iso_week) or shows(pieces, :local_week))
 }
 
 // Passing the new pattern back in draws no mix-up that its translation didn't report, apart from
