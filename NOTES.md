@@ -23,6 +23,7 @@ None.
     fields and literals as my pattern.
 14. A valid pattern that's translated into its own table comes back just as I wrote it, and is exact.
 15. A pattern that comes back unchanged is still warned of each mix-up that it has.
+16. `%c` or `%x` beside an ISO or locale's week number always draws a warning.
 
 ## Other rules
 - Patterns are for formatting. Nothing is promised about how a library parses dates with them.
@@ -41,7 +42,8 @@ None.
   identifier. Another style of the same field is nearer than any of those. A calendar year never
   stands in for a week-based one.
 - `%c`, `%x`, `%X` and `%r` depend on the locale, so a target without them drops them. `%c` and `%x`
-  count as having a month when they're beside a week-based year.
+  count as having a month when they're beside a week-based year, and a calendar year when they're
+  beside an ISO or locale's week number.
 - A calendar year beside an ISO or locale's week number draws no warning if the pattern has a
   week-based year too. Nor does a week-based year beside the week of the month.
 - A week-based year beside `%U` or `%W` draws a warning, unless the pattern has a calendar year too.

@@ -158,9 +158,10 @@ These hold for every pattern and every pair of tables, including your own. "Read
 
 **Warnings**
 
-Each of these always draws a warning, wherever its fields are in the old pattern or the new one. `%c` and `%x` count as a month, but not as a year or any other field.
+Each of these always draws a warning, wherever its fields are in the old pattern or the new one. `%c` and `%x` count as a month, and as a calendar year only where they're named.
 - A week-based year with a month, a calendar quarter, a day of the month or a day of the year.
 - A calendar year with an ISO or locale's week number, unless the pattern has a week-based year too.
+- `%c` or `%x` with an ISO or locale's week number, whatever else the pattern has.
 - A week-based year with `%U`'s or `%W`'s week number, unless the pattern has a calendar year too.
 - A 12-hour clock without AM/PM.
 - A 24-hour clock with AM/PM, unless the pattern has a 12-hour clock too.

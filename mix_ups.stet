@@ -72,7 +72,7 @@ spec fn mixes_week_year_and_day(pieces: [Piece]) -> Bool {
 // `%U` and `%W` are counted by the calendar year, so they belong beside it.
 spec fn has_week_without_its_year(pieces: [Piece]) -> Bool {
   (shows(pieces, :iso_week) or shows(pieces, :local_week))
-    and shows(pieces, :year)
+    and (shows(pieces, :year) or shows(pieces, :local_date) or shows(pieces, :local_date_time))
     and not (shows(pieces, :iso_week_year) or shows(pieces, :local_week_year))
 }
 
@@ -96,7 +96,8 @@ pub spec fn shows(pieces: [Piece], meaning: Meaning) -> Bool {
 
 const week_years: List<Meaning> = [:iso_week_year, :local_week_year]
 
-// A locale's own date layout has a month in it.
+// A locale's own date layout has a calendar year and a month in it.
+const calendar_years: List<Meaning> = [:year, :local_date, :local_date_time]
 const months: List<Meaning> = [:month, :local_date, :local_date_time]
 const hours_12: List<Meaning> = [:hour_1_to_12, :hour_0_to_11]
 const hours_24: List<Meaning> = [:hour_0_to_23, :hour_1_to_24]
@@ -110,8 +111,9 @@ fn applies(mix_up: MixUp, pieces: [Piece]) -> Bool {
     :week_year_with_day => has(pieces, week_years)
       and has(pieces, [:day, :day_of_year, :quarter])
       and not has(pieces, months)
-    :calendar_year_with_week =>
-      has(pieces, [:year]) and has(pieces, [:iso_week, :local_week]) and not has(pieces, week_years)
+    :calendar_year_with_week => has(pieces, calendar_years)
+      and has(pieces, [:iso_week, :local_week])
+      and not has(pieces, week_years)
     :week_year_with_calendar_week => has(pieces, week_years)
       and has(pieces, [:week_from_sunday, :week_from_monday])
       and not has(pieces, [:year])
