@@ -420,6 +420,15 @@ test "%c or %x with a week number draws the same warning as a calendar year" {
   expect exact_report("%x %G-%U", posix, glibc)[1..] == [with_month, wrong_week]
 }
 
+test "an hour after it doesn't hide a minute that stands for the month" {
+  in_date = MixUp.minute_in_date.text()
+  expect exact_report("dd/mm ha", java, glibc) == ["%d/%M %-I%p", in_date]
+  expect exact_report(each("dd/mm HH'h'", "yyyymm HH"), java, glibc)[1..] == [in_date]
+
+  sound = each("HH:mm-dd/MM", "dd-mm:ss", "s m H d M", "d MMM yyyy, m 'past' h a")
+  expect exact_report(sound, java, glibc)[1..] == []
+}
+
 test "a strict translation fails on any warning" {
   expect translate_strict("%d %b %Y", posix, java) == "dd MMM yyyy"
   expect translate_strict("%e", posix, unicode) fails HasWarnings { .. }
