@@ -92,6 +92,21 @@ test "a minute or a month is named just when it's in the other's place" {
   expect found.has(:month_in_time) == (in_time == "MM")
 }
 
+test "nothing hides a minute that's joined to a date, but an hour before it or a second after it" {
+  date = each("%Y", "%y", "%G", "%d", "%e")
+  joint = each("/", "-", ".", "")
+  ends_in_minute = read_pattern("{date}{joint}%M ", posix)
+  begins_with_minute = read_pattern(" %M{joint}{date}", posix)
+
+  for meaning in Meaning.all {
+    other = field(meaning, :unpadded)
+    expect find_mix_ups([other] + ends_in_minute + [other]).has(:minute_in_date)
+      == (meaning is not :second)
+    expect find_mix_ups([other] + begins_with_minute + [other]).has(:minute_in_date)
+      == not meaning.name.starts_with("hour")
+  }
+}
+
 test "a timestamp draws a warning if any code from its month to its second is in the wrong case" {
   halves: List<Text> = [
     each("%Y-%m-%d", "%Y%m%d", "%d.%m.%Y", "%m/%d/%y", "%a, %d %B %Y", "%b %d, %Y"),
