@@ -63,6 +63,9 @@ None.
 - A minute belongs after an hour or before a second. A month number there draws a warning, and so does
   a minute that's elsewhere and beside a year or a day. One that could be right, as in `HH MM/dd`,
   only draws it if the pattern has that field twice.
+- A minute that's joined to any kind of year or a day of the month, by one `/`, `-` or `.` or by
+  nothing, always draws that warning, unless the field before it is an hour or the one after it is a
+  second. Text between the minute and those two doesn't matter.
 - A month's name, a colon and then a minute or a month's number draw a warning, as in `%h:%M`.
 - So do a minute, a colon or nothing, and then the seconds since 1970, as in `%M:%s`.
 - So does a date just as `%D` writes it, if the pattern has another month and another calendar year

@@ -36,6 +36,8 @@ A `Translation` has the new `pattern`, and three lists that `warnings()` puts in
 - `mix_ups` are likely mistakes in the pattern that you gave, such as `YYYY-MM-dd`, `yyyy-mm-dd`, `HH:MM` or `hh:mm` with no AM/PM. They're translated as they stand, so an exact translation can have some.
 - `new_mix_ups` are those that the new pattern has and yours doesn't, since a stand-in or a dropped piece brought them in. `%Y-%U` is sound, but in Java it becomes `yyyy-ww`, which shows the wrong year near New Year. Each one's warning begins "in the new pattern, ". Being only text doesn't count as one, and an exact translation has none.
 
+A pattern can't always show what its author meant. So these checks can miss a slip, as in `HH mm/dd`, or warn of a sound pattern, such as `%Y/%m/%d/%H/%m-%d.log`.
+
 An exact translation has the same fields, but two formatters can still print them differently. It assumes that:
 - both use the same language and the Gregorian calendar, which ICU doesn't in Thailand or before 1582
 - both have the same words for a name, which they often don't for zones. In Kolkata, `%Z` prints `IST` and ICU's `z` prints `GMT+5:30`.

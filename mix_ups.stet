@@ -119,7 +119,7 @@ fn applies(mix_up: MixUp, pieces: [Piece]) -> Bool {
       and not has(pieces, [:year])
     :day_of_year_with_month =>
       has(pieces, [:day_of_year]) and has(pieces, [:month]) and not has(pieces, [:day])
-    :minute_in_date => has_minute_in_date(fields_in(pieces))
+    :minute_in_date => has_minute_in_date(fields_in(pieces)) or has_minute_joined_to_date(pieces)
     :month_in_time => has_month_in_time(fields_in(pieces)) or occurs(pieces, begins_month_by_colon)
     :fraction_without_second =>
       has(pieces, [:fraction]) and has(pieces, [:minute]) and not has(pieces, [:second])
@@ -167,6 +167,24 @@ fn has_minute_in_date(fields: [Field]) -> Bool {
         and (is_repeated or not is_beside(fields, at, time_parts)) {
       return true
     }
+  }
+
+  false
+}
+
+// As in "dd/mm ha", where the separator shows that it's in the date, though an hour comes next.
+fn has_minute_joined_to_date(pieces: [Piece]) -> Bool {
+  fields = fields_in(pieces)
+  var fields_passed = 0
+  for at, piece in pieces {
+    minute_at: Size? = match joined_pair(pieces[at..], ['/', '-', '.']) {
+      some((:minute, other)) if date_parts.has(other) => fields_passed
+      some((other, :minute)) if date_parts.has(other) => fields_passed + 1
+      else => none
+    }
+
+    if minute_at is some(found) and not is_minutes_place(fields, found) { return true }
+    if piece is :field(_) { fields_passed += 1 }
   }
 
   false

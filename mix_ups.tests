@@ -107,6 +107,12 @@ test "nothing hides a minute that's joined to a date, but an hour before it or a
   }
 }
 
+test "a minute is joined to any kind of year, and by no other text" {
+  expect in_java("YYYY-mm HH") == [:minute_in_date]
+  expect in_java("dd{each(" ", ":", "_", "--", ". ")}mm HH") == []
+  expect in_posix(each("%j-%M %H", "%C-%M %H")) == []
+}
+
 test "a timestamp draws a warning if any code from its month to its second is in the wrong case" {
   halves: List<Text> = [
     each("%Y-%m-%d", "%Y%m%d", "%d.%m.%Y", "%m/%d/%y", "%a, %d %B %Y", "%b %d, %Y"),
