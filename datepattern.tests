@@ -429,6 +429,40 @@ test "an hour after it doesn't hide a minute that stands for the month" {
   expect exact_report(sound, java, glibc)[1..] == []
 }
 
+const week_codes: List<Code> = [
+  Code("GGGG", :iso_week_year, :zero_padded(4)),
+  Code("gggg", :local_week_year, :zero_padded(4)),
+  Code("WW", :iso_week, :zero_padded(2)),
+  Code("ww", :local_week, :zero_padded(2)),
+]
+
+const week_of_other_kind = "a week-based year is used with a week number of another kind, "
+  + "so dates near New Year will show the wrong year"
+
+test "a week number with only the other kind of week-based year draws a warning" {
+  weeks = Dialect(:repeated_letter(:brackets), week_codes)
+  mixed = each("GGGG-[W]ww", "gggg-[W]WW", "GGGG-WW ww")
+  expect exact_report(mixed, weeks, weeks) == [mixed, week_of_other_kind]
+
+  sound = each("GGGG-[W]WW", "gggg-[W]ww", "GGGG-WW gggg-ww", "GGGG gggg-ww")
+  expect exact_report(sound, weeks, weeks) == [sound]
+}
+
+test "a stand-in can put a week number beside the other kind of week-based year" {
+  codes = week_codes.filter(code => code.spelling is "GGGG" | "ww")
+  to = Dialect(:repeated_letter(:brackets), codes)
+  translation = translate("%G-%V", posix, to)
+  expect translation.pattern == "GGGG-ww" and not translation.is_exact()
+  expect translation.warnings() == [
+    "replaced the ISO week number (zero-padded to 2) with the locale's week number (zero-padded to 2), since the target has no code for it",
+    "in the new pattern, {week_of_other_kind}",
+  ]
+
+  in_parts = translate_in_parts("%G-%V", posix, to)
+  expect in_parts.parts == [:pattern("GGGG-ww")] and in_parts.warnings() == translation.warnings()
+  expect translate_strict("%G-%V", posix, to) fails HasWarnings { .. }
+}
+
 test "a strict translation fails on any warning" {
   expect translate_strict("%d %b %Y", posix, java) == "dd MMM yyyy"
   expect translate_strict("%e", posix, unicode) fails HasWarnings { .. }
