@@ -1,7 +1,7 @@
 // Rules that follow from the claims on the package's calls, in a caller's terms.
 
 import ./datepattern {
-  Dialect, MixUp, Piece, parse, translate, translate_in_parts, translate_strict,
+  Dialect, Meaning, MixUp, Piece, parse, translate, translate_in_parts, translate_strict,
 }
 import ./grammar { reading }
 import ./keeping { already_suits, can_protect }
@@ -33,6 +33,29 @@ pub proof fn local_date_with_week_is_warned_of(pattern: Str, from: Dialect, to: 
 spec fn has_local_date_and_week(pieces: [Piece]) -> Bool {
   (shows(pieces, :local_date) or shows(pieces, :local_date_time))
     and (shows(pieces, :iso_week) or shows(pieces, :local_week))
+}
+
+// A week that's labeled by another kind's year shares its label with a week that's a year away.
+pub proof fn mislabeled_week_is_warned_of(pattern: Str, from: Dialect, to: Dialect) {
+  claim if translate(pattern, from, to) returns translation
+      and reading(pattern.char_list(), from) is some(before)
+      and reading(translation.pattern.char_list(), to) is some(after)
+      and (has_mislabeled_week(before) or has_mislabeled_week(after)) {
+    translation.mix_ups.size + translation.new_mix_ups.size > 0
+  }
+}
+
+// There's a week-based year, and a week number that lacks the year that it's counted by.
+spec fn has_mislabeled_week(pieces: [Piece]) -> Bool {
+  (shows(pieces, :iso_week_year) or shows(pieces, :local_week_year))
+    and (shows_without(pieces, :iso_week, :iso_week_year)
+      or shows_without(pieces, :local_week, :local_week_year)
+      or shows_without(pieces, :week_from_sunday, :year)
+      or shows_without(pieces, :week_from_monday, :year))
+}
+
+spec fn shows_without(pieces: [Piece], week: Meaning, year: Meaning) -> Bool {
+  shows(pieces, week) and not shows(pieces, year)
 }
 
 // Passing the new pattern back in draws no mix-up that its translation didn't report, apart from
