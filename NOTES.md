@@ -24,6 +24,8 @@ None.
 14. A valid pattern that's translated into its own table comes back just as I wrote it, and is exact.
 15. A pattern that comes back unchanged is still warned of each mix-up that it has.
 16. `%c` or `%x` beside an ISO or locale's week number always draws a warning.
+17. A week number beside a week-based year of another kind, with no year of its own kind, always
+    draws a warning.
 
 ## Other rules
 - Patterns are for formatting. Nothing is promised about how a library parses dates with them.
@@ -48,6 +50,8 @@ None.
   week-based year too. Nor does a week-based year beside the week of the month.
 - A week-based year beside `%U` or `%W` draws a warning, unless the pattern has a calendar year too.
   `%c`, `%x` and a century don't count as one. One year can draw two different warnings.
+- An ISO or locale's week number draws a warning if the pattern has the other kind of week-based
+  year, and not its own. A calendar year doesn't excuse it.
 - A pattern that the target accepts, but reads as something else, is translated like any other. So
   Java's `uu` becomes Unicode's `yy`, and its `''''` becomes `''`.
 - In a pattern that's rewritten, shorthands are written out, so `%F` becomes `%Y-%m-%d`. The target's
@@ -73,6 +77,7 @@ None.
 - A 24-hour clock beside an AM/PM marker draws no warning if the pattern has a 12-hour clock too.
 - A pattern of only text draws a warning, since it's probably in another dialect. An empty one
   doesn't, and nor does a new pattern that the translation left with only text.
+- Each list of mix-ups is in the order of the table in mix_ups.stet.
 - Rare codes aren't in the tables, and so are refused. Among them are Java's optional sections, day
   periods (`B`), most `%E` and `%O` forms, and widths such as `%10Y`.
 - A NUL would end a strftime pattern, so the included percent-code tables refuse one in a source, and

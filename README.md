@@ -165,6 +165,7 @@ Each of these always draws a warning, wherever its fields are in the old pattern
 - A calendar year with an ISO or locale's week number, unless the pattern has a week-based year too.
 - `%c` or `%x` with an ISO or locale's week number, whatever else the pattern has.
 - A week-based year with `%U`'s or `%W`'s week number, unless the pattern has a calendar year too.
+- An ISO week number with the locale's week-based year, or the reverse, unless the pattern has the week's own kind of year too.
 - A 12-hour clock without AM/PM.
 - A 24-hour clock with AM/PM, unless the pattern has a 12-hour clock too.
 

@@ -17,6 +17,7 @@ pub table MixUp                | explanation: Str {
   month_name_in_time           | "a month's name stands in a time, where the hour was probably meant"
   unix_seconds_after_minute    | "the seconds since 1970 follow the minute, where the second was probably meant"
   whole_date_in_date           | "a whole date stands in a date, where the day was probably meant"
+  week_year_with_other_week    | "a week-based year is used with a week number of another kind, so dates near New Year will show the wrong year"
 }
 
 pub MixUp is Shown {
@@ -29,6 +30,7 @@ pub fn find_mix_ups(pieces: [Piece]) -> List<MixUp> {
     == (mixes_week_year_and_day(pieces) and not mixes_week_year_and_month(pieces))
   claim result.has(:calendar_year_with_week) == has_week_without_its_year(pieces)
   claim result.has(:week_year_with_calendar_week) == has_calendar_week_without_its_year(pieces)
+  claim result.has(:week_year_with_other_week) == has_week_with_other_week_year(pieces)
   claim result.has(:hour_12_without_am_pm)
     == (has_12_hour_clock(pieces) and not shows(pieces, :am_pm))
   claim result.has(:hour_24_with_am_pm)
@@ -82,6 +84,14 @@ spec fn has_calendar_week_without_its_year(pieces: [Piece]) -> Bool {
     and not shows(pieces, :year)
 }
 
+spec fn has_week_with_other_week_year(pieces: [Piece]) -> Bool {
+  match (shows(pieces, :iso_week_year), shows(pieces, :local_week_year)) {
+    (true, false) => shows(pieces, :local_week)
+    (false, true) => shows(pieces, :iso_week)
+    else => false
+  }
+}
+
 spec fn has_12_hour_clock(pieces: [Piece]) -> Bool {
   shows(pieces, :hour_1_to_12) or shows(pieces, :hour_0_to_11)
 }
@@ -133,6 +143,9 @@ fn applies(mix_up: MixUp, pieces: [Piece]) -> Bool {
       and count_of(pieces, :month) > 1
       and count_of(pieces, :year) > 1
       and count_of(pieces, :day) == 1
+    :week_year_with_other_week => has(pieces, week_years)
+      and ((has(pieces, [:iso_week]) and not has(pieces, [:iso_week_year]))
+        or (has(pieces, [:local_week]) and not has(pieces, [:local_week_year])))
   }
 }
 

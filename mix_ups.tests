@@ -150,3 +150,15 @@ test "a slip of case is found whatever surrounds it" (before: List<Piece>, after
   expect found.has(:month_name_in_time) and found.has(:unix_seconds_after_minute)
   expect found.has(:whole_date_in_date) == not has(before + after, [:day])
 }
+
+test "slips of case come after the other mix-ups, and a week of another kind comes last" {
+  week = field(:local_week, :unpadded)
+  expect find_mix_ups([week] + read_pattern("%G %Y-%m-%D %H:%M:%s %p %h:%M", glibc)) == [
+    :week_year_with_month,
+    :hour_24_with_am_pm,
+    :month_name_in_time,
+    :unix_seconds_after_minute,
+    :whole_date_in_date,
+    :week_year_with_other_week,
+  ]
+}

@@ -43,6 +43,13 @@ pub proof fn mislabeled_week_is_warned_of(pattern: Str, from: Dialect, to: Diale
       and (has_mislabeled_week(before) or has_mislabeled_week(after)) {
     translation.mix_ups.size + translation.new_mix_ups.size > 0
   }
+
+  // These are the two mix-ups that cover it.
+  prove every pieces: List<Piece> {
+    if has_mislabeled_week(pieces) and mix_ups.find_mix_ups(pieces) returns found {
+      found.has(:week_year_with_other_week) or found.has(:week_year_with_calendar_week)
+    }
+  }
 }
 
 // There's a week-based year, and a week number that lacks the year that it's counted by.
