@@ -215,6 +215,19 @@ test "a field that would merge with the next gives way to a stand-in" {
   expect translate("%bth", glibc, go).losses is [:replaced_field(_, _, :neighbors)]
 }
 
+test "a month's name doesn't become a number to keep the padding before it" {
+  (pattern, written) = each(("%e%^b", "dMMM"), ("%e%^B", "dMMMM"), ("%k%^b", "HMMM"))
+  translation = translate(pattern, glibc, java)
+  expect translation.pattern == written
+  expect translation.mix_ups == [] and translation.new_mix_ups == []
+  expect translation.losses is [:replaced_field(padded, bare, _), :replaced_field(upper, plain, _)]
+    and (padded.style, bare.style) is (:space_padded(2), :unpadded)
+    and (upper.style, plain.style) is (:upper_case_name(_), :name(_))
+
+  in_parts = translate_in_parts("%e%^b", glibc, java)
+  expect in_parts.parts == [:pattern("ppd"), :pattern("MMM")] and in_parts.losses.size == 1
+}
+
 fn row(take spelling: Spelling, layout: Str) -> Code {
   Code { spelling, pieces: parse(layout, gnu_date) }
 }
