@@ -228,6 +228,18 @@ test "a month's name doesn't become a number to keep the padding before it" {
   expect in_parts.parts == [:pattern("ppd"), :pattern("MMM")] and in_parts.losses.size == 1
 }
 
+fn count_names(pieces: [Piece]) -> Size {
+  pieces.count(piece => piece is :field(found) and found.style.is_name())
+}
+
+test "no padding on either side costs a name in an included table" {
+  name = each("%b", "%^b", "%^B", "%Ob", "%^a")
+  pattern = each("", "%d", "%e", "%_m", "%_j", "%k%l") + name + each("", "%m", "%-m", "%e", "%OB")
+  to = each(posix, unicode, java, go)
+  written = parse(translate(pattern, glibc, to).pattern, to)
+  expect count_names(written) == count_names(parse(pattern, glibc))
+}
+
 fn row(take spelling: Spelling, layout: Str) -> Code {
   Code { spelling, pieces: parse(layout, gnu_date) }
 }
@@ -649,4 +661,67 @@ test "codes with text between them translate exactly into their own table" (
   to = Dialect(notation, codes)
   expect translate(pattern, from, to).losses == []
   expect lost_in_rewriting(pattern, from, to) == []
+}
+
+table Day | layout: Str {
+  bare    | "%-d"
+  zeroed  | "%d"
+  spaced  | "%e"
+}
+
+table Month | layout: Str {
+  number    | "%m"
+  short     | "%b"
+  long      | "%B"
+}
+
+// A code for a day, a month or both. These are spelled with "a" and "b", so they often collide.
+type DayOrMonth = day(Day) | month(Month) | both(Day, Month)
+
+test "a name only becomes a number if no padding of the day beside it would let it stay a name" (
+  rows: [(DayOrMonth, Bool, Bool); 6],
+  day: Day,
+  is_day_first: Bool,
+) {
+  order = if is_day_first { "<>" } else { "><" }
+  var codes = List<Code>()
+  for i, (meaning, begins_with_a, ends_with_a) in rows {
+    spelling = "{if begins_with_a { "a" } else { "b" }}{i}{if ends_with_a { "a" } else { "b" }}"
+    codes.push(row(spelling, match meaning {
+      :day(d) => "{d.layout}"
+      :month(m) => "{m.layout}"
+      :both(d, m) => order.replace("<", d.layout).replace(">", m.layout)
+    }))
+  }
+
+  to = Dialect(:repeated_letter(:brackets), codes)
+  pattern = order.replace("<", day.layout).replace(">", "%b")
+  wanted = parse(pattern, glibc)
+  singles = codes.filter(code => code.pieces.size == 1)
+
+  // A shorthand can only be used if its first field matches.
+  has_shorthand = codes.any(code => {
+    code.pieces is [first, _] and first == wanted[0] and count_names(code.pieces) == 1
+  })
+
+  if translate(pattern, glibc, to).losses.any(is_month_as_number) {
+    expect not has_shorthand
+    for left in singles {
+      for right in singles {
+        pieces = parse(left.spelling + right.spelling, to) catch _ { continue }
+        expect count_names(pieces) != 1 or count_names(pieces[..1]) != count_names(wanted[..1])
+      }
+    }
+  }
+
+  // Parts have to keep a day that has a code of its own.
+  if translate_in_parts(pattern, glibc, to).losses.any(is_month_as_number) {
+    expect singles.all(code => count_names(code.pieces) == 0)
+    day_alone = parse(day.layout, glibc)
+    expect not has_shorthand or singles.any(code => code.pieces == day_alone)
+  }
+}
+
+fn is_month_as_number(loss: Loss) -> Bool {
+  loss is :replaced_field(_, written, _) and written.meaning is :month and written.style.is_number()
 }
