@@ -1,7 +1,9 @@
 # Notes
 
 ## Open questions
-None.
+- Should rule 18 outrank rules 8 and 12? They clash if a hand-written table only has a name in a
+  shorthand, such as one for `%b %-d`, and also has codes for `%m` and `%d`. Keeping the name of
+  `%b %d` would change a field that's sure to be kept, so for now the name becomes a number.
 
 ## Rules that must always hold
 1. A translation marked exact reads back as the same fields and literals.
@@ -26,6 +28,7 @@ None.
 16. `%c` or `%x` beside an ISO or locale's week number always draws a warning.
 17. A week number beside a week-based year of another kind, with no year of its own kind, always
     draws a warning.
+18. A name never becomes a number just to keep a neighbor's padding, unless rule 8 or 12 keeps it.
 
 ## Other rules
 - Patterns are for formatting. Nothing is promised about how a library parses dates with them.
@@ -43,6 +46,9 @@ None.
   numbers, week-based years, weekday numbers, hours on the same clock, and zones by name or
   identifier. Another style of the same field is nearer than any of those. A calendar year never
   stands in for a week-based one.
+- A name can still become a number to save more than padding, such as text or a whole field. So
+  `%d%e%^b` is Java's `ddppdppM`, since `dMMM` would leave out the first day. An offset or a zone's
+  identifier doesn't count as a number.
 - `%c`, `%x`, `%X` and `%r` depend on the locale, so a target without them drops them. `%c` and `%x`
   count as having a month when they're beside a week-based year, and a calendar year when they're
   beside an ISO or locale's week number.
@@ -55,7 +61,8 @@ None.
 - A pattern that the target accepts, but reads as something else, is translated like any other. So
   Java's `uu` becomes Unicode's `yy`, and its `''''` becomes `''`.
 - In a pattern that's rewritten, shorthands are written out, so `%F` becomes `%Y-%m-%d`. The target's
-  shorthand is only used where it holds a field that has no code of its own.
+  shorthand is only used where it holds a field that has no code of its own. Only its last field can
+  be a stand-in.
 - A literal that the target can't protect, such as the `1` of `Q1` in an example date, is left out and
   reported. `translate` doesn't fail for it.
 - Of text that Go would misread, only the characters that begin a code are dropped, so `Mon` becomes
@@ -89,6 +96,7 @@ None.
 - In parts, a field gets the stand-in that it would get alone, even if that takes a cut. One that has
   a code of its own comes before one that needs a clip. A field only gets another stand-in from a
   shorthand that saves a field, or where the ordinary translation finds a nearer one and needs no cut.
+  Rule 18 comes before all of that.
 - A shorthand that begins with text can be clipped too, if the rest of it matches. So can a code whose
   text is in my pattern, but belongs to the shorthand before it. Nothing is clipped from a part's end.
 - A clipped pattern that begins with a trimmed fraction ends at that fraction. Go's `.999` prints

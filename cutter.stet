@@ -7,6 +7,7 @@ import ./fields { Piece, has_field, is_only_text }
 import ./grammar { as_literals, reading, spelled }
 import ./keeping { keeps_all_it_can }
 import ./layout { Layout, holds_field, is_between_codes }
+import ./names { price_of_name }
 import ./outcome { Outcome, accounts_for, output_of, written_pieces }
 import ./parts { Part, are_well_formed, is_clip, is_well_formed, joined, meaning_of }
 import ./plan { must_keep, plan_steps }
@@ -45,7 +46,7 @@ fn is_as_good(outcomes: [Outcome], planned: [Outcome], dialect: Dialect) -> Bool
     if has_worse_stand_in(outcome, planned[at]) { return false }
   }
 
-  outcomes.sum(harm_of) <= planned.sum(harm_of)
+  outcomes.sum(harm_of) <= planned.sum(harm_of) and price_of_name(planned, outcomes) != :padding
 }
 
 // Only a nearer stand-in is as good as the one that was planned.

@@ -709,18 +709,21 @@ test "a name only becomes a number if no padding of the day beside it would let 
     for left in singles {
       for right in singles {
         pieces = parse(left.spelling + right.spelling, to) catch _ { continue }
-        expect count_names(pieces) != 1 or count_names(pieces[..1]) != count_names(wanted[..1])
+        expect count_names(pieces) == 0 or pieces.map(is_day) != wanted.map(is_day)
       }
     }
   }
 
-  // Parts have to keep a day that has a code of its own.
+  // A number may save a day that has no other code, and parts have to keep one that has its own.
   if translate_in_parts(pattern, glibc, to).losses.any(is_month_as_number) {
     expect singles.all(code => count_names(code.pieces) == 0)
+      or not singles.any(code => is_day(code.pieces[0]))
     day_alone = parse(day.layout, glibc)
     expect not has_shorthand or singles.any(code => code.pieces == day_alone)
   }
 }
+
+fn is_day(piece: Piece) -> Bool { piece is :field(found) and found.meaning is :day }
 
 fn is_month_as_number(loss: Loss) -> Bool {
   loss is :replaced_field(_, written, _) and written.meaning is :month and written.style.is_number()

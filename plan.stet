@@ -6,8 +6,9 @@ import ./dialect { Dialect }
 import ./fields { Piece }
 import ./forms { Form, are_forms_of, forms_of, is_form_of }
 import ./keeping { keeps_all_it_can }
+import ./names { is_name, price_of_name }
 import ./outcome { Outcome, accounts_for, accounts_for_end, output_of }
-import ./proposals { Proposal, has_own_code, propose_code, text_only }
+import ./proposals { Proposal, harm_of, has_own_code, propose_code, text_only }
 import ./stand_ins { Distance }
 
 // The pieces that one code writes. With no form, it's a character of text or a dropped field.
@@ -78,12 +79,14 @@ spec fn is_last_step(step: Step, pieces: [Piece], dialect: Dialect) -> Bool {
 }
 
 // The totals grow with the count of pieces, so they can't overflow.
-spec fn is_in_range(rank: Rank, count: Int) -> Bool {
-  0 <= rank.harm <= 2 * count and 0 <= rank.clips <= count
+spec fn is_in_range(choice: Choice, count: Int) -> Bool {
+  0 <= choice.rank.harm <= 2 * count
+    and 0 <= choice.rank.clips <= count
+    and 1 <= choice.step.outcomes.size <= count
 }
 
 spec fn are_in_range(choices: [Choice]) -> Bool {
-  every at, choice in choices { is_in_range(choice.rank, at + 1) }
+  every at, choice in choices { is_in_range(choice, at + 1) }
 }
 
 // Makes a choice for the first piece, the first two, and so on. Shorthands can overlap, so taking
@@ -108,7 +111,7 @@ fn choose_last(
 ) -> Choice {
   require pieces.size == earlier.size + 1
   proved require are_forms_of(offered, dialect), are_in_range(earlier)
-  claim is_last_step(result.step, pieces, dialect) and is_in_range(result.rank, pieces.size)
+  claim is_last_step(result.step, pieces, dialect) and is_in_range(result, pieces.size)
 
   is_required = must_keep(pieces[earlier.size], dialect)
   var choices = List<Choice>()
@@ -119,7 +122,7 @@ fn choose_last(
 
   for at, form in offered {
     invariant every choice in choices {
-      is_last_step(choice.step, pieces, dialect) and is_in_range(choice.rank, pieces.size)
+      is_last_step(choice.step, pieces, dialect) and is_in_range(choice, pieces.size)
     }
 
     invariant choices.size > 0
@@ -129,7 +132,54 @@ fn choose_last(
     if not is_required or way.harm() == 0 { choices.push(ranked(way, form, earlier, dialect)) }
   }
 
-  choices.min_by(choice => choice.rank) else never
+  best_of(choices, pieces, earlier)
+}
+
+// The lowest rank wins, unless that makes a name a number just to keep a neighbor's padding.
+fn best_of(choices: [Choice], pieces: [Piece], earlier: [Choice]) -> Choice {
+  require choices.size > 0
+  proved require are_in_range(earlier),
+    every choice in choices { is_in_range(choice, earlier.size + 1) }
+  claim any choice in choices { identical(choice, result) }
+
+  usual = choices.min_by(choice => choice.rank) else never
+  count = choices.map(choice => choice.step.outcomes.size).max() else never
+  if count == 1 or not pieces.last_items(count).any(is_name) { return usual }
+
+  expected = last_outcomes(usual, earlier, count)
+  var sparing = List<Choice>(), is_for_padding = false
+  for choice in choices {
+    // Its plan mustn't lose more before these pieces, either.
+    outcomes = last_outcomes(choice, earlier, count)
+    if harm_before(outcomes, choice) > harm_before(expected, usual) { continue }
+
+    price = price_of_name(outcomes, expected) else continue
+    if price is not :more { sparing.push(choice) }
+    if price is :padding { is_for_padding = true }
+  }
+
+  if is_for_padding and sparing.min_by(choice => choice.rank) is some(best) { best } else { usual }
+}
+
+fn harm_before(last: [Outcome], choice: Choice) -> Int {
+  proved require choice.rank.harm >= 0
+
+  choice.rank.harm - last.sum(harm_of)
+}
+
+// Returns the last `count` outcomes of the plan that ends with this choice.
+fn last_outcomes(last: Choice, earlier: [Choice], count: Size) -> List<Outcome> {
+  proved require are_in_range(earlier), last.step.outcomes.size > 0, count <= earlier.size + 1
+  claim result.size == count
+
+  var outcomes = copy last.step.outcomes
+  while outcomes.size < count {
+    decreases count - outcomes.size
+
+    outcomes = earlier[earlier.size - outcomes.size].step.outcomes + outcomes
+  }
+
+  outcomes.last_items(count)
 }
 
 fn ranked(
@@ -138,9 +188,9 @@ fn ranked(
   earlier: [Choice],
   dialect: Dialect,
 ) -> Choice {
-  proved require are_in_range(earlier)
+  proved require are_in_range(earlier), 1 <= way.outcomes.size <= earlier.size + 1
   claim result.step.outcomes == (old way).outcomes and identical(result.step.form, old form)
-  claim is_in_range(result.rank, earlier.size + 1)
+  claim is_in_range(result, earlier.size + 1)
 
   size = way.outcomes.size
   before = earlier.get(earlier.size - size)?.rank  // This is none for the pattern's first step.

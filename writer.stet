@@ -5,6 +5,7 @@ import ./draft { Draft }
 import ./fields { Piece }
 import ./grammar { reading, reads_as, spelled }
 import ./keeping { has_code, keeps_fields, keeps_text, leaves_room }
+import ./names { way_to_spare_name }
 import ./outcome { Outcome, accounts_for, accounts_for_end, output_of, written_pieces }
 import ./proposals { fits, last_phrase, proposals, text_only }
 import ./quotes { text_in }
@@ -30,10 +31,10 @@ pub fn write_pattern(pieces: [Piece], dialect: Dialect) -> Written {
     invariant reading(draft.chars(), dialect) is some(so_far)
       and so_far == output_of(backward.reversed())
 
-    spec end = pieces.size - backward.size
+    end = pieces.size - backward.size
     spec later = backward.reversed()
     proof apart_field_fits(pieces, end, later, draft.chars(), dialect)
-    outcomes = write_last(pieces[..pieces.size - backward.size], dialect, edit draft)
+    outcomes = write_last(pieces[..end], touches_no_field(pieces, end - 1), dialect, edit draft)
     backward.append(outcomes.reversed())
 
     // The new outcomes go in front of the others, just as their token did.
@@ -43,8 +44,17 @@ pub fn write_pattern(pieces: [Piece], dialect: Dialect) -> Written {
   Written { pattern: Text.from_chars(draft.chars()), outcomes: backward.reversed() }
 }
 
+fn touches_no_field(pieces: [Piece], at: Size) -> Bool {
+  pieces.get(at - 1) is not some(:field(_)) and pieces.get(at + 1) is not some(:field(_))
+}
+
 // Deals with at least the last piece, which is dropped if no way to write it reads back.
-fn write_last(pieces: [Piece], dialect: Dialect, edit draft: Draft) -> List<Outcome> {
+fn write_last(
+  pieces: [Piece],
+  is_apart: Bool,
+  dialect: Dialect,
+  edit draft: Draft,
+) -> List<Outcome> {
   require pieces.size > 0
   claim accounts_for_end(result, pieces)
   claim keeps_text(result, dialect)
@@ -52,7 +62,7 @@ fn write_last(pieces: [Piece], dialect: Dialect, edit draft: Draft) -> List<Outc
     outcome is :kept(_) or not has_code(outcome.wanted(), dialect)
   }
 
-  claim if has_fitting_code(pieces, (old draft).chars(), dialect) {
+  claim if is_apart and has_fitting_code(pieces, (old draft).chars(), dialect) {
     result.last() is some(:kept(_))
   }
 
@@ -66,8 +76,9 @@ fn write_last(pieces: [Piece], dialect: Dialect, edit draft: Draft) -> List<Outc
     invariant draft.chars() == after
     invariant every way in ways[..at] { not fits(way, after, dialect) }
 
-    written = written_pieces(proposal.outcomes)
-    if draft.try_prepend(proposal.spelling, written, dialect) { return proposal.outcomes }
+    chosen = way_to_spare_name(proposal, ways, pieces, is_apart, dialect, edit draft) else proposal
+    written = written_pieces(chosen.outcomes)
+    if draft.try_prepend(chosen.spelling, written, dialect) { return chosen.outcomes }
   }
 
   // In a table written by hand, text can come straight before quotes that it wasn't planned with.
