@@ -28,6 +28,13 @@ pub proof fn local_date_with_week_is_warned_of(pattern: Str, from: Dialect, to: 
       and (has_local_date_and_week(before) or has_local_date_and_week(after)) {
     translation.mix_ups.size + translation.new_mix_ups.size > 0
   }
+
+  // A week-based year only trades the one mix-up for the other.
+  prove every pieces: List<Piece> {
+    if has_local_date_and_week(pieces) and mix_ups.find_mix_ups(pieces) returns found {
+      found.has(:calendar_year_with_week) or found.has(:week_year_with_month)
+    }
+  }
 }
 
 spec fn has_local_date_and_week(pieces: [Piece]) -> Bool {
