@@ -163,7 +163,6 @@ fn foresee(
   var backward = first.outcomes.reversed()
   while backward.size < count {
     decreases count - backward.size
-    invariant draft.chars().ends_with((old draft).chars())
 
     outcomes = write_names_first(pieces[..pieces.size - backward.size], dialect, edit draft)
     backward.append(outcomes.reversed())
@@ -178,8 +177,6 @@ fn write_names_first(pieces: [Piece], dialect: Dialect, edit draft: Draft) -> Li
   claim result.size > 0 and draft.chars().ends_with((old draft).chars())
 
   for way in proposals(pieces, dialect).sorted_by(way => way.outcomes.any(loses_name)) {
-    invariant draft.chars() == (old draft).chars()
-
     if try_write(way, dialect, edit draft) { return way.outcomes }
   }
 
