@@ -186,7 +186,7 @@ Parts are read back one at a time, and joined without what's clipped. Then:
 - That the included tables, and the rules in grammar.stet, agree with the real formatters. test/real_formatters.py compares about 250,000 patterns, at three moments each, with glibc, Python, GNU date, ICU, Java and Go, in English. `posix` is only compared with glibc. Brackets and backslashes are compared with small imitations of Day.js and PHP, and not with those programs. If the tools for ICU, Java or Go are missing, it checks the rest, and then reports itself as skipped. Each of their codes is also tested against a recording of what they printed, which needs no tools.
 - How a rewritten pattern is spelled, and that its shorthands are written out.
 - That a translation keeps what it can in the other cases, and picks the nearest stand-in. Those cases include fields that touch, fields that the target only has in a shorthand, Go's fractions, and text that could begin one of Go's codes (as `-`, `.` and `,` can) with the fields beside it. Except to spare a name, the writer looks one piece ahead, so where several codes collide (as in a rewritten `LLLLML`) or two shorthands overlap, it may report a loss that a full search would avoid.
-- That a name doesn't become a number just to keep a neighbor's padding, whole or in parts. So `%e%^b` is Java's `dMMM`. It can still become one to save more than that, or for a neighbor that's sure to be kept.
+- That a name doesn't become a number just to keep a neighbor's padding, whole or in parts. So `%e%^b` is Java's `dMMM`. It can still become one to save more than that, for a neighbor that's sure to be kept, or where a hand-written table's codes collide and no padding is at stake.
 - Where parts are cut, which code is clipped, and what becomes of a field that has no code of its own, such as a fraction in Go. Looking one piece ahead can cost a needless cut. It's also only tested that a clip takes none of your text from what's printed when a fraction prints nothing. test/real_formatters.py formats and joins about 1,700 lists of parts.
 - That some ordinary layouts, and any code before a space, meet the conditions for standing apart in the included tables.
 - How dropped characters are grouped into losses, the cause that a loss gives, the code or quote that an error names, the wording of warnings, the order within each list of mix-ups, and which patterns draw the mix-ups that aren't named above.

@@ -704,11 +704,14 @@ test "a name only becomes a number if no padding of the day beside it would let 
     code.pieces is [first, _] and first == wanted[0] and count_names(code.pieces) == 1
   })
 
-  if translate(pattern, glibc, to).losses.any(is_month_as_number) {
+  translation = translate(pattern, glibc, to)
+  if translation.losses.any(is_month_as_number) {
     expect not has_shorthand
+    written_day = parse(translation.pattern, to).filter(is_day)
     for left in singles {
       for right in singles {
         pieces = parse(left.spelling + right.spelling, to) catch _ { continue }
+        if pieces.filter(is_day) == written_day { continue }
         expect count_names(pieces) == 0 or pieces.map(is_day) != wanted.map(is_day)
       }
     }

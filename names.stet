@@ -38,10 +38,9 @@ pub fn price_of_name(other: [Outcome], usual: [Outcome]) -> Price? {
 fn price_of(other: Outcome, usual: Outcome) -> Price {
   if other == usual or other is :kept(_) or usual is :dropped(_) { return :nothing }
   (:replaced(wanted, written), some(:field(expected))) = (other, usual.written()) else return :more
-  if distance(wanted, written) <= distance(wanted, expected) { return :nothing }
-
   is_repadded = written.meaning == expected.meaning and is_digits(written) and is_digits(expected)
-  if is_repadded { :padding } else { :more }
+  if is_repadded { return :padding }
+  if distance(wanted, written) <= distance(wanted, expected) { :nothing } else { :more }
 }
 
 fn is_digits(field: Field) -> Bool {

@@ -58,6 +58,10 @@ test "no padding is lost for a name if another spelling spares both" {
   expect whole("%^b%m", table_of("MMM=%b|MM=%m|LL=%m|L=%-m")) == "MMMLL"
 }
 
+test "a neighbor's stand-in gives way to one that's padded another way" {
+  expect whole("%b%m", table_of("MMM=%b|M=%-m|n=%_m")) == "MMMn"
+}
+
 test "a field that's sure to be kept doesn't give way to a name in a shorthand" {
   to = table_of("X=%b %-d|MM=%m|dd=%d|HH=%H")
   expect whole("%b %d", to) == "MM dd"
