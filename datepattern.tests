@@ -40,8 +40,24 @@ test "every code of an included table translates exactly to its own dialect" {
   }
 }
 
+test "a formatter's own limits and its words for a zone don't count as losses" {
+  expect translate_strict("%T.%f %Z", python, unicode) == "HH:mm:ss.SSSSSS z"
+  expect translate_strict("uuuu XXXXX #", unicode, java) == "yyyy XXX '#'"
+}
+
 test "a pattern that its own dialect refuses isn't translated" {
   expect translate("%d %Q", posix, go) fails PatternError { at: 3, .. }
+}
+
+test "a refusal says what's wrong and where, whole or in parts" {
+  (pattern, from, to, message) = each(
+    ("%-m/%-d/%-y", python, python, `"%-y" at character 9 isn't in the dialect's table`),
+    ("HH 'h", java, go, "the quoting at character 4 isn't finished"),
+  )
+
+  whole = (translate(pattern, from, to).warnings()) catch error { ["refused: {error}"] }
+  in_parts = (translate_in_parts(pattern, from, to).warnings()) catch error { ["refused: {error}"] }
+  expect whole == ["refused: {message}"] and in_parts == whole
 }
 
 // The warnings of a pattern that has to come back unchanged and exact.
@@ -153,6 +169,16 @@ test "dropped text is reported a run at a time" {
   expect report("Q1", posix, go) == ["Q", `left out the text "1", which the target would misread`]
 }
 
+test "a dot that Go would take for a fraction's is left out, unless the pattern is in parts" {
+  whole = translate("%-d.0", python, go)
+  expect whole.pattern == "20" and not whole.is_exact()
+  expect whole.warnings() == [`left out the text ".", which the target would misread`]
+
+  in_parts = translate_in_parts("%-d.0", python, go)
+  expect in_parts.parts == [:pattern("2"), :text(".0")]
+  expect in_parts.is_exact() and in_parts.warnings() == []
+}
+
 test "a NUL, which would end a strftime pattern, is neither written nor read" {
   dialect = each(posix, glibc, python, gnu_date)
   translation = translate("dd\u{0}MM", java, dialect)
@@ -175,6 +201,13 @@ test "the nearest field stands in for one that the target lacks" {
   expect roughly("LLLL, MMMMM, EEEEE", unicode, go) == "January, Jan, Mon"
   expect roughly("%^B %P", glibc, java) == "MMMM a"
   expect roughly("QQQ", java, gnu_date) == "%q"
+}
+
+test "padding a year that was unpadded is reported" {
+  expect inexact_report("MMM d, y", java, go) == [
+    "Jan 2, 2006",
+    "replaced the year (unpadded) with the year (zero-padded to 4), since the target has no code for it",
+  ]
 }
 
 test "a fraction and an offset keep as much as they can" {
@@ -408,6 +441,17 @@ fn exact_report(pattern: Str, from: Dialect, to: Dialect) -> List<Text> {
   [translation.pattern] + translation.warnings()
 }
 
+// The same, of a translation that can't be exact.
+fn inexact_report(pattern: Str, from: Dialect, to: Dialect) -> List<Text> {
+  translation = translate(pattern, from, to)
+  in_parts = translate_in_parts(pattern, from, to)
+  expect not translation.is_exact() and not in_parts.is_exact()
+  expect in_parts.parts == [:pattern(translation.pattern)]
+  expect in_parts.warnings() == translation.warnings()
+
+  [translation.pattern] + translation.warnings()
+}
+
 const name_for_hour = "a month's name stands in a time, where the hour was probably meant"
 
 const epoch_for_second =
@@ -452,6 +496,33 @@ test "an hour after it doesn't hide a minute that stands for the month" {
 
   sound = each("HH:mm-dd/MM", "dd-mm:ss", "s m H d M", "d MMM yyyy, m 'past' h a")
   expect exact_report(sound, java, glibc)[1..] == []
+}
+
+test "a slip that could be meant is missed, and a sound pattern that looks like one is warned of" {
+  expect exact_report("HH mm/dd", java, glibc) == ["%H %M/%d"]
+  expect exact_report("%Y/%m/%d/%H/%m-%d.log", python, java) == [
+    "yyyy/MM/dd/HH/MM-dd.'log'",
+    "a month stands in a time, where the minute was probably meant",
+  ]
+}
+
+test "a dropped field can leave the two beside it looking like a slip" {
+  no_week = "left out the week number counted from the first Sunday (zero-padded to 2), "
+    + "since the target has no code for it"
+
+  expect inexact_report("%d-%U%M %H", python, go) == [
+    "02-04 15",
+    no_week,
+    "in the new pattern, a minute stands in a date, where the month was probably meant",
+  ]
+
+  expect inexact_report("%b%U:%M", python, go)
+    == ["Jan:04", no_week, "in the new pattern, {name_for_hour}"]
+}
+
+test "a century doesn't excuse %U beside a week-based year, though a two-digit year does" {
+  expect exact_report("%C %G-%U", posix, glibc) == ["%C %G-%U", wrong_week]
+  expect exact_report("%y %G-%U", posix, glibc) == ["%y %G-%U"]
 }
 
 const week_codes: List<Code> = [
