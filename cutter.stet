@@ -7,10 +7,10 @@ import ./fields { Piece, has_field, is_only_text }
 import ./grammar { as_literals, reading, spelled }
 import ./keeping { keeps_all_it_can }
 import ./layout { Layout, holds_field, is_between_codes }
-import ./names { price_of_name }
+import ./names { find_winning_rival }
 import ./outcome { Outcome, accounts_for, output_of, written_pieces }
 import ./parts { Part, are_well_formed, is_clip, is_well_formed, joined, meaning_of }
-import ./plan { must_keep, plan_steps }
+import ./plan { parts_must_keep, plan_steps }
 import ./proposals { Proposal, harm_of, proposals }
 import ./quotes { quote, text_in }
 import ./stand_ins { distance }
@@ -28,25 +28,35 @@ pub fn write_parts(pieces: [Piece], dialect: Dialect) -> WrittenParts {
   steps = plan_steps(pieces, dialect)
   planned = steps.flat_map(step => step.outcomes)
   whole = write_pattern(pieces, dialect)
-  if has_field(written_pieces(whole.outcomes)) and is_as_good(whole.outcomes, planned, dialect) {
+  if one_pattern_wins(whole.outcomes, planned, dialect) {
     return WrittenParts { parts: [:pattern(whole.pattern)], outcomes: whole.outcomes }
   }
 
   WrittenParts { parts: cut(Layout(steps, proof_only(dialect)), dialect), outcomes: planned }
 }
 
+// One pattern is the favorite if it has a field and loses no more than the plan, which is its
+// rival.
+fn one_pattern_wins(whole: [Outcome], planned: [Outcome], dialect: Dialect) -> Bool {
+  require whole.size == planned.size
+
+  has_field(written_pieces(whole))
+    and loses_no_more(whole, planned, dialect)
+    and find_winning_rival(whole, [planned], outcomes => copy outcomes) is none
+}
+
 // Where shorthands overlap, the plan may only trade one lost field for another, which saves
 // nothing.
-fn is_as_good(outcomes: [Outcome], planned: [Outcome], dialect: Dialect) -> Bool {
+fn loses_no_more(outcomes: [Outcome], planned: [Outcome], dialect: Dialect) -> Bool {
   require outcomes.size == planned.size
   claim if result { keeps_all_it_can(outcomes, dialect) }
 
   for at, outcome in outcomes {
-    if outcome is not :kept(_) and must_keep(outcome.wanted(), dialect) { return false }
+    if outcome is not :kept(_) and parts_must_keep(outcome.wanted(), dialect) { return false }
     if has_worse_stand_in(outcome, planned[at]) { return false }
   }
 
-  outcomes.sum(harm_of) <= planned.sum(harm_of) and price_of_name(planned, outcomes) != :padding
+  outcomes.sum(harm_of) <= planned.sum(harm_of)
 }
 
 // Only a nearer stand-in is as good as the one that was planned.

@@ -1,4 +1,4 @@
-import ./datepattern { translate, translate_in_parts }
+import ./datepattern { Code, Dialect, parse, translate, translate_in_parts }
 import ./dialects { glibc, java }
 import ./helpers { shown, table_of }
 
@@ -12,6 +12,34 @@ fn in_parts(pattern: Str, to: Dialect) -> Text {
 fn fussy_table(rows: Str) -> Dialect {
   plain = table_of(rows)
   Dialect(plain.notation, [plain.codes[0].unless_before("M")] + plain.codes[1..])
+}
+
+// What becomes of "%d%b" if its two fields are written as these.
+fn written_as(layout: Str) -> List<Outcome> {
+  var outcomes = List<Outcome>()
+  for at, piece in parse("%d%b", glibc) {
+    (:field(wanted), :field(written)) = (piece, parse(layout, glibc)[at]) else panic("not a field")
+    outcomes.push(if written == wanted { :kept(piece) } else { :replaced(wanted, written) })
+  }
+
+  outcomes
+}
+
+fn winner_over(favorite: Str, rivals: [Str]) -> Size? {
+  find_winning_rival(written_as(favorite), rivals.map(written_as), outcomes => outcomes)
+}
+
+test "the first rival to spare a name cheaply wins, but only if a padding is at stake" {
+  expect winner_over("%d%m", ["%-d%m", "%-d%b", "%e%b"]) == 1
+  expect winner_over("%d%m", ["%d%B", "%-d%b"]) == 0
+  expect winner_over("%d%m", ["%d%B"]) is none
+  expect winner_over("%d%B", ["%-d%b"]) is none
+}
+
+test "an ordinal is more than another padding" {
+  plain = fussy_table("dd=%d|MMM=%b|n=%-m")
+  to = Dialect(plain.notation, plain.codes + [Code("o", :day, :ordinal)])
+  expect whole("%d%^b", to) == "ddn"
 }
 
 test "a name is spared at the price of each padding that's in its way" {

@@ -6,7 +6,7 @@ import ./dialect { Dialect }
 import ./fields { Piece }
 import ./forms { Form, are_forms_of, forms_of, is_form_of }
 import ./keeping { keeps_all_it_can }
-import ./names { is_name, price_of_name }
+import ./names { find_winning_rival, is_name }
 import ./outcome { Outcome, accounts_for, accounts_for_end, output_of }
 import ./proposals { Proposal, harm_of, has_own_code, propose_code, text_only }
 import ./stand_ins { Distance }
@@ -45,7 +45,7 @@ pub fn plan_steps(pieces: [Piece], dialect: Dialect) -> List<Step> {
 }
 
 // Parts keep all text, and each field that has a code of its own.
-pub fn must_keep(piece: Piece, dialect: Dialect) -> Bool {
+pub fn parts_must_keep(piece: Piece, dialect: Dialect) -> Bool {
   :field(wanted) = piece else return true
   has_own_code(wanted, dialect)
 }
@@ -113,7 +113,7 @@ fn choose_last(
   proved require are_forms_of(offered, dialect), are_in_range(earlier)
   claim is_last_step(result.step, pieces, dialect) and is_in_range(result, pieces.size)
 
-  is_required = must_keep(pieces[earlier.size], dialect)
+  is_required = parts_must_keep(pieces[earlier.size], dialect)
   var choices = List<Choice>()
   without_code = Proposal { spelling: [], outcomes: text_only(pieces[earlier.size..]) }
   if not is_required or without_code.harm() == 0 {
@@ -132,33 +132,31 @@ fn choose_last(
     if not is_required or way.harm() == 0 { choices.push(ranked(way, form, earlier, dialect)) }
   }
 
-  best_of(choices, pieces, earlier)
+  choose_winner(choices, pieces, earlier)
 }
 
-// The lowest rank wins, unless that makes a name a number just to keep a neighbor's padding.
-fn best_of(choices: [Choice], pieces: [Piece], earlier: [Choice]) -> Choice {
+// The favorite is the choice with the lowest rank. Only where a shorthand could take in a name is
+// there a rival that might beat it.
+fn choose_winner(choices: [Choice], pieces: [Piece], earlier: [Choice]) -> Choice {
   require choices.size > 0
   proved require are_in_range(earlier),
     every choice in choices { is_in_range(choice, earlier.size + 1) }
   claim any choice in choices { identical(choice, result) }
 
-  usual = choices.min_by(choice => choice.rank) else never
+  favorite = choices.min_by(choice => choice.rank) else never
   count = choices.map(choice => choice.step.outcomes.size).max() else never
-  if count == 1 or not pieces.last_items(count).any(is_name) { return usual }
+  if count == 1 or not pieces.last_items(count).any(is_name) { return favorite }
 
-  expected = last_outcomes(usual, earlier, count)
-  var sparing = List<Choice>(), is_for_padding = false
-  for choice in choices {
+  expected = last_outcomes(favorite, earlier, count)
+  by_rank = choices.sorted_by(choice => choice.rank)
+  rivals = by_rank[1..]
+  winner = find_winning_rival(expected, rivals, rival => {
     // Its plan mustn't lose more before these pieces, either.
-    outcomes = last_outcomes(choice, earlier, count)
-    if harm_before(outcomes, choice) > harm_before(expected, usual) { continue }
+    outcomes = last_outcomes(rival, earlier, count)
+    if harm_before(outcomes, rival) <= harm_before(expected, favorite) { outcomes } else { none }
+  })
 
-    price = price_of_name(outcomes, expected) else continue
-    if price is not :more { sparing.push(choice) }
-    if price is :padding { is_for_padding = true }
-  }
-
-  if is_for_padding and sparing.min_by(choice => choice.rank) is some(best) { best } else { usual }
+  if winner is some(at) { rivals[at] } else { favorite }
 }
 
 fn harm_before(last: [Outcome], choice: Choice) -> Int {
