@@ -1,19 +1,7 @@
 import ./dialects { glibc, gnu_date, go, java, posix, python, unicode }
-
-fn exactly(pattern: Str, from: Dialect, to: Dialect) -> Text? {
-  translation = translate(pattern, from, to)
-  if translation.is_exact() { translation.pattern } else { none }
-}
-
-// The new pattern, and then each loss in words.
-fn report(pattern: Str, from: Dialect, to: Dialect) -> List<Text> {
-  translation = translate(pattern, from, to)
-  [translation.pattern] + translation.losses.map(loss => loss.text())
-}
-
-// What the writer would lose, even of a pattern that `translate` has no need to rewrite.
-fn lost_in_rewriting(pattern: Str, from: Dialect, to: Dialect) -> List<Loss> {
-  losses.find_losses(writer.write_pattern(parse(pattern, from), to).outcomes, to)
+import ./helpers {
+  codes_of, exact_pattern, exact_report, forced_rewrite, inexact_pattern, inexact_report,
+  pattern_and_losses, table_of, warnings_of_unchanged,
 }
 
 test "a layout translates exactly among the three notations" {
@@ -28,15 +16,15 @@ test "a layout translates exactly among the three notations" {
   layout = layouts[each(0..4)]
   from = each(0..3)
   to = each(0..3)
-  expect exactly(layout[from], dialects[from], dialects[to]) == layout[to]
+  expect exact_pattern(layout[from], dialects[from], dialects[to]) == layout[to]
 }
 
 test "every code of an included table translates exactly to its own dialect" {
   dialect = each(posix, glibc, python, gnu_date, unicode, java, go)
   for code in dialect.codes {
     expect parse(code.spelling, dialect) == code.pieces
-    expect exactly(code.spelling, dialect, dialect) is not none
-    expect lost_in_rewriting(code.spelling, dialect, dialect) == []
+    expect exact_pattern(code.spelling, dialect, dialect) is not none
+    expect forced_rewrite(code.spelling, dialect, dialect)[1..] == []
   }
 }
 
@@ -58,20 +46,6 @@ test "a refusal says what's wrong and where, whole or in parts" {
   whole = (translate(pattern, from, to).warnings()) catch error { ["refused: {error}"] }
   in_parts = (translate_in_parts(pattern, from, to).warnings()) catch error { ["refused: {error}"] }
   expect whole == ["refused: {message}"] and in_parts == whole
-}
-
-// The warnings of a pattern that has to come back unchanged and exact.
-fn warnings_of_unchanged(pattern: Str, from: Dialect, to: Dialect) -> List<Text> {
-  translation = translate(pattern, from, to)
-  expect translation.pattern == pattern and translation.is_exact()
-  expect translation.new_mix_ups == []
-  if translation.mix_ups.is_empty() {
-    expect translate_strict(pattern, from, to) == pattern
-  } else {
-    expect translate_strict(pattern, from, to) fails HasWarnings { .. }
-  }
-
-  translation.warnings()
 }
 
 test "a pattern that suits a table of the same kind comes back unchanged" {
@@ -96,6 +70,14 @@ test "so does one that suits a table written by hand" {
   expect warnings_of_unchanged("Jan 2006", go, example) == []
 }
 
+test "a hand-written table's shorthands come back unchanged too" {
+  letters = table_of("LT=%-I:%M %p|mm=%M|A=%p", :repeated_letter(:brackets))
+  expect warnings_of_unchanged("LT", letters, letters) == []
+
+  ruby = Dialect(:percent_code, posix.codes + codes_of("%v=%e-%^b-%Y"))
+  expect warnings_of_unchanged("%v %R", ruby, ruby) == []
+}
+
 test "a pattern that comes back unchanged is still warned of its mix-ups" {
   expect warnings_of_unchanged("%G-%m-%d %R", posix, glibc) == [MixUp.week_year_with_month.text()]
   expect warnings_of_unchanged("100%%%n", posix, glibc) == [MixUp.no_fields.text()]
@@ -118,16 +100,16 @@ test "a pattern is rewritten for another kind of table, even one that reads it a
 
 test "a pattern is rewritten if the target would take it for other fields or text" {
   expect translate_strict("uu-MM", java, unicode) == "yy-MM"
-  expect roughly("uu-MM", unicode, java) == "yyy-MM"
+  expect inexact_pattern("uu-MM", unicode, java) == "yyy-MM"
   expect translate_strict("d''''", java, unicode) == "d''"
 
-  day_js = Dialect(:repeated_letter(:brackets), [row("DD", "%d"), row("MM", "%m")])
+  day_js = table_of("DD=%d|MM=%m", :repeated_letter(:brackets))
   expect translate_strict("DD/MM", day_js, java) == "dd/MM"
   expect translate_strict("MM[DD]", day_js, unicode) == "MM'DD'"
   expect translate_strict("MM'-'", java, day_js) == "MM-"
 
   // Go would take this text for an hour.
-  only_year = Dialect(:example_date, [row("2006", "%Y")])
+  only_year = table_of("2006=%Y", :example_date)
   expect translate("2006 v3", only_year, go).losses == [:dropped_text("3")]
 }
 
@@ -152,12 +134,12 @@ test "no letter that a table lacks gets through as text" {
 }
 
 test "a field that the target lacks is reported" {
-  expect report("G yyyy", java, go)
+  expect pattern_and_losses("G yyyy", java, go)
     == [" 2006", "left out the era (short name), since the target has no code for it"]
 }
 
 test "a field that can't stand where it is is reported" {
-  expect report("ssSSS", java, go) == [
+  expect pattern_and_losses("ssSSS", java, go) == [
     "05",
     "left out the fraction of a second (3 places), since the target can't write it beside its neighbors",
   ]
@@ -166,7 +148,8 @@ test "a field that can't stand where it is is reported" {
 test "dropped text is reported a run at a time" {
   expect translate("%Y, room 123 or 5", posix, go).losses
     == [:dropped_text("123"), :dropped_text("5")]
-  expect report("Q1", posix, go) == ["Q", `left out the text "1", which the target would misread`]
+  expect pattern_and_losses("Q1", posix, go)
+    == ["Q", `left out the text "1", which the target would misread`]
 }
 
 test "a dot that Go would take for a fraction's is left out, unless the pattern is in parts" {
@@ -186,21 +169,16 @@ test "a NUL, which would end a strftime pattern, is neither written nor read" {
   expect parse("%d\u{0}%m", dialect) fails PatternError { at: 2, .. }
 }
 
-fn roughly(pattern: Str, from: Dialect, to: Dialect) -> Text? {
-  translation = translate(pattern, from, to)
-  if translation.is_exact() { none } else { translation.pattern }
-}
-
 test "the nearest field stands in for one that the target lacks" {
-  expect report("%e", posix, unicode) == [
+  expect pattern_and_losses("%e", posix, unicode) == [
     "d",
     "replaced the day of the month (space-padded to 2) with the day of the month (unpadded), since the target has no code for it",
   ]
 
-  expect roughly("M/d/y H:mm", java, posix) == "%m/%d/%Y %H:%M"
-  expect roughly("LLLL, MMMMM, EEEEE", unicode, go) == "January, Jan, Mon"
-  expect roughly("%^B %P", glibc, java) == "MMMM a"
-  expect roughly("QQQ", java, gnu_date) == "%q"
+  expect inexact_pattern("M/d/y H:mm", java, posix) == "%m/%d/%Y %H:%M"
+  expect inexact_pattern("LLLL, MMMMM, EEEEE", unicode, go) == "January, Jan, Mon"
+  expect inexact_pattern("%^B %P", glibc, java) == "MMMM a"
+  expect inexact_pattern("QQQ", java, gnu_date) == "%q"
 }
 
 test "padding a year that was unpadded is reported" {
@@ -211,16 +189,16 @@ test "padding a year that was unpadded is reported" {
 }
 
 test "a fraction and an offset keep as much as they can" {
-  expect roughly("ss.SSS", java, python) == "%S.%f"
-  expect roughly("05.999999Z07:00", go, gnu_date) == "%S.%6N%:z"
-  expect roughly("X", java, go) == "Z0700"
-  expect roughly("-07 -07:00:00", go, java) == "x xxx"
+  expect inexact_pattern("ss.SSS", java, python) == "%S.%f"
+  expect inexact_pattern("05.999999Z07:00", go, gnu_date) == "%S.%6N%:z"
+  expect inexact_pattern("X", java, go) == "Z0700"
+  expect inexact_pattern("-07 -07:00:00", go, java) == "x xxx"
 }
 
 test "another convention for the same thing may stand in, but another thing may not" {
-  expect roughly("%G-W%V-%u", posix, java) == "YYYY-'W'ww-e"
-  expect roughly("kk KK VV", java, posix) == "%H %I %Z"
-  expect roughly("%G|%C|%s", glibc, go) == "||"
+  expect inexact_pattern("%G-W%V-%u", posix, java) == "YYYY-'W'ww-e"
+  expect inexact_pattern("kk KK VV", java, posix) == "%H %I %Z"
+  expect inexact_pattern("%G|%C|%s", glibc, go) == "||"
 }
 
 test "a week number changes its padding, and not how it's counted" {
@@ -243,8 +221,8 @@ test "another style of the same field is nearer than any other field" (wanted: S
 }
 
 test "a field that would merge with the next gives way to a stand-in" {
-  expect roughly("%-m%-S", glibc, go) == "015"
-  expect roughly("%bth", glibc, go) == "Januaryth"
+  expect inexact_pattern("%-m%-S", glibc, go) == "015"
+  expect inexact_pattern("%bth", glibc, go) == "Januaryth"
   expect translate("%bth", glibc, go).losses is [:replaced_field(_, _, :neighbors)]
 }
 
@@ -273,21 +251,15 @@ test "no padding on either side costs a name in an included table" {
   expect count_names(written) == count_names(parse(pattern, glibc))
 }
 
-fn row(take spelling: Spelling, layout: Str) -> Code {
-  Code { spelling, pieces: parse(layout, gnu_date) }
-}
-
 test "a shorthand is written where it's the only code for one of its fields" {
-  target =
-    Dialect(:repeated_letter(:brackets), [row("LT", "%-I:%M %p"), row("mm", "%M"), row("A", "%p")])
+  target = table_of("LT=%-I:%M %p|mm=%M|A=%p", :repeated_letter(:brackets))
+  expect forced_rewrite("LT", target, target) == ["LT"]
+  expect pattern_and_losses("%-I:%M %p", glibc, target) == ["LT"]
+  expect inexact_pattern("%-I:%M %P", glibc, target) == "LT"
 
-  expect report("LT", target, target) == ["LT"]
-  expect report("%-I:%M %p", glibc, target) == ["LT"]
-  expect roughly("%-I:%M %P", glibc, target) == "LT"
-
-  ruby = Dialect(:percent_code, posix.codes + [row("%v", "%e-%^b-%Y")])
-  expect report("%v %R", ruby, ruby) == ["%v %R"]
-  expect report("%e-%^b-%Y %R", glibc, ruby) == ["%v %H:%M"]
+  ruby = Dialect(:percent_code, posix.codes + codes_of("%v=%e-%^b-%Y"))
+  expect forced_rewrite("%v %R", ruby, ruby) == ["%v %H:%M"]
+  expect pattern_and_losses("%e-%^b-%Y %R", glibc, ruby) == ["%v %H:%M"]
 }
 
 test "a mix-up is reported whether or not the translation is exact" {
@@ -297,27 +269,24 @@ test "a mix-up is reported whether or not the translation is exact" {
   expect translate("YYYY-MM-dd", java, each(posix, go)).mix_ups == [:week_year_with_month]
 }
 
-// The mix-ups of a Java pattern that Unicode spells the same way.
-fn mix_ups_of_unchanged(pattern: Str) -> List<MixUp> {
-  translation = translate(pattern, java, unicode)
-  expect translation.is_exact() and translation.pattern == pattern
-  expect translation.warnings() == translation.mix_ups.map(mix_up => "{mix_up}")
-  translation.mix_ups
-}
-
 test "a year beside a field that's counted by the other kind of year draws a warning" {
-  expect mix_ups_of_unchanged(each("yyyy-ww", "w/yy")) == [:calendar_year_with_week]
-  expect mix_ups_of_unchanged(each("YYYY 'Q'Q", "YYYY dd", "YYYY-DDD")) == [:week_year_with_day]
-  expect mix_ups_of_unchanged(each("YYYY-ww", "ww", "yyyy 'Q'Q", "YYYY-ww (yyyy)")) == []
+  expect warnings_of_unchanged(each("yyyy-ww", "w/yy"), java, unicode)
+    == [MixUp.calendar_year_with_week.text()]
+  expect warnings_of_unchanged(each("YYYY 'Q'Q", "YYYY dd", "YYYY-DDD"), java, unicode)
+    == [MixUp.week_year_with_day.text()]
+  expect warnings_of_unchanged(each("YYYY-ww", "ww", "yyyy 'Q'Q", "YYYY-ww (yyyy)"), java, unicode)
+    == []
 }
 
 test "any 12-hour clock needs an AM/PM marker, and no 24-hour clock does" {
   hour_12 = each("h", "hh", "K", "KK")
   hour_24 = each("H", "HH", "k", "kk")
-  expect mix_ups_of_unchanged("{hour_12}:mm") == [:hour_12_without_am_pm]
-  expect mix_ups_of_unchanged("{hour_24}:mm a") == [:hour_24_with_am_pm]
-  expect mix_ups_of_unchanged("{hour_12}:mm a") == [] and mix_ups_of_unchanged("{hour_24}:mm") == []
-  expect mix_ups_of_unchanged("{hour_12}:mm a ({hour_24}:mm)") == []
+  expect warnings_of_unchanged("{hour_12}:mm", java, unicode)
+    == [MixUp.hour_12_without_am_pm.text()]
+  expect warnings_of_unchanged("{hour_24}:mm a", java, unicode) == [MixUp.hour_24_with_am_pm.text()]
+  expect warnings_of_unchanged("{hour_12}:mm a", java, unicode) == []
+  expect warnings_of_unchanged("{hour_24}:mm", java, unicode) == []
+  expect warnings_of_unchanged("{hour_12}:mm a ({hour_24}:mm)", java, unicode) == []
 }
 
 test "a week-based year beside %c draws its warning, even where %c is dropped" {
@@ -333,25 +302,27 @@ test "warnings are the losses and then the mix-ups" {
   ]
 }
 
-const wrong_year = "a calendar year is used with a week number that belongs to a week-based year, "
-  + "so dates near New Year will show the wrong year"
+const calendar_year_with_week =
+  "a calendar year is used with a week number that belongs to a week-based year, "
+    + "so dates near New Year will show the wrong year"
 
 test "the warning of a calendar year with a week number says what goes wrong" {
   translation = translate("yyyy-ww", java, unicode)
   expect translation.is_exact() and translation.pattern == "yyyy-ww"
   expect translation.mix_ups == [:calendar_year_with_week]
-  expect translation.warnings() == [wrong_year]
+  expect translation.warnings() == [calendar_year_with_week]
 }
 
-const wrong_week = "a week-based year is used with a week number that belongs to the calendar "
-  + "year, so dates near New Year will show the wrong year"
+const week_year_with_calendar_week =
+  "a week-based year is used with a week number that belongs to the calendar "
+    + "year, so dates near New Year will show the wrong year"
 
 test "a week-based year with %U or %W draws a warning, unless there's a calendar year too" {
   pattern = each("%G-%U", "%g-%W")
   translation = translate(pattern, posix, glibc)
   expect translation.is_exact() and translation.pattern == pattern
   expect translation.mix_ups == [:week_year_with_calendar_week]
-  expect translation.warnings() == [wrong_week]
+  expect translation.warnings() == [week_year_with_calendar_week]
   expect translate_strict(pattern, posix, glibc) fails HasWarnings { .. }
   expect translate_strict("%G-%V %Y-%U", posix, glibc) == "%G-%V %Y-%U"
 }
@@ -360,7 +331,7 @@ test "a stand-in can put %U beside a week-based year" {
   no_iso_week = Dialect(:percent_code, posix.codes.filter(code => code.spelling != "%V"))
   translation = translate("%G-%V", posix, no_iso_week)
   expect translation.pattern == "%G-%U"
-  expect translation.warnings()[1..] == ["in the new pattern, {wrong_week}"]
+  expect translation.warnings()[1..] == ["in the new pattern, {week_year_with_calendar_week}"]
 }
 
 const no_am_pm = "a 12-hour clock has no AM/PM marker, so morning and evening look the same"
@@ -372,11 +343,11 @@ test "a mix-up that a stand-in brings in is reported" {
   weekly = translate("%Y-%U", python, java)
   expect weekly.pattern == "yyyy-ww" and not weekly.is_exact() and weekly.mix_ups == []
   expect weekly.new_mix_ups == [:calendar_year_with_week]
-  expect weekly.warnings() == [replaced_week, "in the new pattern, {wrong_year}"]
+  expect weekly.warnings() == [replaced_week, "in the new pattern, {calendar_year_with_week}"]
 
   from_monday = translate("%Y-W%W", python, unicode)
   expect from_monday.pattern == "yyyy-'W'ww"
-  expect from_monday.warnings()[1..] == ["in the new pattern, {wrong_year}"]
+  expect from_monday.warnings()[1..] == ["in the new pattern, {calendar_year_with_week}"]
 }
 
 test "a mix-up that a dropped field brings in is reported" {
@@ -396,14 +367,15 @@ test "a mix-up that a dropped field brings in is reported" {
 test "the new pattern's mix-ups come after the old pattern's" {
   translation = translate("%Y-%U %I:%M", python, java)
   expect translation.pattern == "yyyy-ww hh:mm"
-  expect translation.warnings() == [replaced_week, no_am_pm, "in the new pattern, {wrong_year}"]
+  expect translation.warnings()
+    == [replaced_week, no_am_pm, "in the new pattern, {calendar_year_with_week}"]
 }
 
 test "a mix-up that both patterns have is reported once, as the old pattern's" {
   mixed = translate("%Y-W%V", posix, java)
   expect mixed.pattern == "yyyy-'W'ww" and mixed.losses.size == 1
   expect mixed.mix_ups == [:calendar_year_with_week] and mixed.new_mix_ups == []
-  expect mixed.warnings()[1..] == [wrong_year]
+  expect mixed.warnings()[1..] == [calendar_year_with_week]
 
   sound = translate("%G-W%V", posix, java)
   expect sound.pattern == "YYYY-'W'ww" and sound.losses.size == 2
@@ -420,36 +392,6 @@ test "several mix-ups that are brought in come in the usual order" {
   no_seconds = Dialect(java.notation, java.codes.filter(code => code.spelling is not "s" | "ss"))
   expect translate("%M:%S.%f %Y-%U", python, no_seconds).new_mix_ups
     == [:calendar_year_with_week, :fraction_without_second]
-}
-
-// The new pattern and then the warnings, of a translation that has to be exact. Parts and the
-// strict translation have to agree with it.
-fn exact_report(pattern: Str, from: Dialect, to: Dialect) -> List<Text> {
-  translation = translate(pattern, from, to)
-  expect translation.is_exact() and translation.new_mix_ups == []
-
-  in_parts = translate_in_parts(pattern, from, to)
-  expect in_parts.parts == [:pattern(translation.pattern)]
-  expect in_parts.warnings() == translation.warnings()
-
-  if translation.warnings().is_empty() {
-    expect translate_strict(pattern, from, to) == translation.pattern
-  } else {
-    expect translate_strict(pattern, from, to) fails HasWarnings { .. }
-  }
-
-  [translation.pattern] + translation.warnings()
-}
-
-// The same, of a translation that can't be exact.
-fn inexact_report(pattern: Str, from: Dialect, to: Dialect) -> List<Text> {
-  translation = translate(pattern, from, to)
-  in_parts = translate_in_parts(pattern, from, to)
-  expect not translation.is_exact() and not in_parts.is_exact()
-  expect in_parts.parts == [:pattern(translation.pattern)]
-  expect in_parts.warnings() == translation.warnings()
-
-  [translation.pattern] + translation.warnings()
 }
 
 const name_for_hour = "a month's name stands in a time, where the hour was probably meant"
@@ -481,12 +423,12 @@ test "%D for %d draws a warning" {
 
 test "%c or %x with a week number draws the same warning as a calendar year" {
   pattern = each("%x W%V", "%c W%V")
-  expect exact_report(pattern, posix, glibc) == [pattern, wrong_year]
+  expect exact_report(pattern, posix, glibc) == [pattern, calendar_year_with_week]
   expect exact_report(each("%x W%U", "%X W%V"), posix, glibc)[1..] == []
 
   with_month = MixUp.week_year_with_month.text()
   expect exact_report("%x %G-W%V", posix, glibc)[1..] == [with_month]
-  expect exact_report("%x %G-%U", posix, glibc)[1..] == [with_month, wrong_week]
+  expect exact_report("%x %G-%U", posix, glibc)[1..] == [with_month, week_year_with_calendar_week]
 }
 
 test "an hour after it doesn't hide a minute that stands for the month" {
@@ -521,7 +463,7 @@ test "a dropped field can leave the two beside it looking like a slip" {
 }
 
 test "a century doesn't excuse %U beside a week-based year, though a two-digit year does" {
-  expect exact_report("%C %G-%U", posix, glibc) == ["%C %G-%U", wrong_week]
+  expect exact_report("%C %G-%U", posix, glibc) == ["%C %G-%U", week_year_with_calendar_week]
   expect exact_report("%y %G-%U", posix, glibc) == ["%y %G-%U"]
 }
 
@@ -532,13 +474,13 @@ const week_codes: List<Code> = [
   Code("ww", :local_week, :zero_padded(2)),
 ]
 
-const week_of_other_kind = "a week-based year is used with a week number of another kind, "
+const week_year_with_other_week = "a week-based year is used with a week number of another kind, "
   + "so dates near New Year will show the wrong year"
 
 test "a week number with only the other kind of week-based year draws a warning" {
   weeks = Dialect(:repeated_letter(:brackets), week_codes)
   mixed = each("GGGG-[W]ww", "gggg-[W]WW", "GGGG-WW ww")
-  expect exact_report(mixed, weeks, weeks) == [mixed, week_of_other_kind]
+  expect exact_report(mixed, weeks, weeks) == [mixed, week_year_with_other_week]
 
   sound = each("GGGG-[W]WW", "gggg-[W]ww", "GGGG-WW gggg-ww", "GGGG gggg-ww")
   expect exact_report(sound, weeks, weeks) == [sound]
@@ -551,7 +493,7 @@ test "a stand-in can put a week number beside the other kind of week-based year"
   expect translation.pattern == "GGGG-ww" and not translation.is_exact()
   expect translation.warnings() == [
     "replaced the ISO week number (zero-padded to 2) with the locale's week number (zero-padded to 2), since the target has no code for it",
-    "in the new pattern, {week_of_other_kind}",
+    "in the new pattern, {week_year_with_other_week}",
   ]
 
   in_parts = translate_in_parts("%G-%V", posix, to)
@@ -724,14 +666,14 @@ test "codes with text between them translate exactly into their own table" (
   var codes = List<Code>()
   for i, (first, more) in layouts {
     parts = [first] + more.first_items(4)
-    codes.push(row("%{i};", parts.map(part => "{part.layout}").join("")))
+    codes.append(codes_of("%{i};=" + parts.map(part => "{part.layout}").join("")))
   }
 
   pattern = codes.map(code => "{code.spelling}").join(each(" ", "at"))
   from = Dialect(:percent_code, codes)
   to = Dialect(notation, codes)
   expect translate(pattern, from, to).losses == []
-  expect lost_in_rewriting(pattern, from, to) == []
+  expect forced_rewrite(pattern, from, to)[1..] == []
 }
 
 table Day | layout: Str {
@@ -758,11 +700,15 @@ test "a name only becomes a number if no padding of the day beside it would let 
   var codes = List<Code>()
   for i, (meaning, begins_with_a, ends_with_a) in rows {
     spelling = "{if begins_with_a { "a" } else { "b" }}{i}{if ends_with_a { "a" } else { "b" }}"
-    codes.push(row(spelling, match meaning {
-      :day(d) => "{d.layout}"
-      :month(m) => "{m.layout}"
-      :both(d, m) => order.replace("<", d.layout).replace(">", m.layout)
-    }))
+    codes.append(
+      codes_of(
+        "{spelling}=" + match meaning {
+          :day(d) => "{d.layout}"
+          :month(m) => "{m.layout}"
+          :both(d, m) => order.replace("<", d.layout).replace(">", m.layout)
+        }
+      )
+    )
   }
 
   to = Dialect(:repeated_letter(:brackets), codes)

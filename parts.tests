@@ -7,36 +7,36 @@ import ./fields { literals }
 import ./writer { write_pattern }
 
 // The parts of a translation that has to be exact, with no warning.
-fn cleanly(pattern: Str, from: Dialect, to: Dialect) -> Text {
+fn exact_parts(pattern: Str, from: Dialect, to: Dialect) -> Text {
   translation = translate_in_parts(pattern, from, to)
   expect translation.is_exact() and translation.warnings() == []
   shown(translation.parts)
 }
 
 // The parts of a translation that can't be exact, and then its warnings.
-fn roughly(pattern: Str, from: Dialect, to: Dialect) -> List<Text> {
+fn inexact_parts(pattern: Str, from: Dialect, to: Dialect) -> List<Text> {
   translation = translate_in_parts(pattern, from, to)
   expect not translation.is_exact()
   [shown(translation.parts)] + translation.warnings()
 }
 
 test "text that the target would misread becomes a part of its own" {
-  expect cleanly("backup_v2_%Y%m%d.tar.bz2", python, go) == "<backup_v2_>[20060102]<.tar.bz2>"
-  expect cleanly("%Y-%m-01", python, go) == "[2006-01]<-01>"
-  expect cleanly("logs/%Y/ec2/%m-%d.log", python, go) == "[logs/2006]</ec2/>[01-02.log]"
-  expect cleanly("yyyy\u{0}MM", java, posix) == "[%Y]<\u{0}>[%m]"
+  expect exact_parts("backup_v2_%Y%m%d.tar.bz2", python, go) == "<backup_v2_>[20060102]<.tar.bz2>"
+  expect exact_parts("%Y-%m-01", python, go) == "[2006-01]<-01>"
+  expect exact_parts("logs/%Y/ec2/%m-%d.log", python, go) == "[logs/2006]</ec2/>[01-02.log]"
+  expect exact_parts("yyyy\u{0}MM", java, posix) == "[%Y]<\u{0}>[%m]"
 }
 
 test "a pattern that loses nothing that parts would save is one part" {
-  expect cleanly("Month: %B_%Y", python, go) == "[Month: January_2006]"
-  expect cleanly("backup_v2_%Y%m%d", python, java) == "['backup_v'2_yyyyMMdd]"
-  expect roughly("%U at %k", python, go)
+  expect exact_parts("Month: %B_%Y", python, go) == "[Month: January_2006]"
+  expect exact_parts("backup_v2_%Y%m%d", python, java) == "['backup_v'2_yyyyMMdd]"
+  expect inexact_parts("%U at %k", python, go)
     == ["[ at 15]"] + translate("%U at %k", python, go).warnings()
 }
 
 test "a pattern that comes back unchanged is the only part" {
-  expect cleanly("%F %T", posix, glibc) == "[%F %T]"
-  expect cleanly("LLLLML", java, java) == "[LLLLML]"
+  expect exact_parts("%F %T", posix, glibc) == "[%F %T]"
+  expect exact_parts("LLLLML", java, java) == "[LLLLML]"
 
   mixed = translate_in_parts("%G-%m-%d %R", posix, glibc)
   expect mixed.is_exact() and mixed.parts == [:pattern("%G-%m-%d %R")]
@@ -47,60 +47,60 @@ test "one that has no field is still text" {
   text = translate_in_parts("100%%%n", posix, glibc)
   expect text.is_exact() and text.parts == [:text("100%\n")]
   expect text.warnings() == ["the pattern is only text, so it may be in another dialect"]
-  expect cleanly("", java, java) == ""
+  expect exact_parts("", java, java) == ""
 }
 
 test "parts are rewritten if the target would refuse the pattern, or misread it" {
-  expect cleanly("%F %T.%f", python, gnu_date) == "[%Y-%m-%d %H:%M:%S.%6N]"
-  expect cleanly("uu-MM", java, unicode) == "[yy-MM]"
-  expect cleanly("2006 v3", table_of("2006=%Y", :example_date), go) == "[2006]< v3>"
+  expect exact_parts("%F %T.%f", python, gnu_date) == "[%Y-%m-%d %H:%M:%S.%6N]"
+  expect exact_parts("uu-MM", java, unicode) == "[yy-MM]"
+  expect exact_parts("2006 v3", table_of("2006=%Y", :example_date), go) == "[2006]< v3>"
 }
 
 test "a pattern isn't cut just to trade one lost field for another" {
   to = table_of("a=%H%d|.a=%d-%H")
   expect translate("%H%d-%H%H%d", posix, to).pattern == "a-a"
-  expect roughly("%H%d-%H%H%d", posix, to)[0] == "[a-a]"
+  expect inexact_parts("%H%d-%H%H%d", posix, to)[0] == "[a-a]"
 }
 
 test "a cut keeps a field as it is" {
-  expect cleanly("%b_%-d", python, go) == "[Jan]<_>[2]"
-  expect cleanly("%b %e%H:%M", python, java) == "[MMM ppd][HH:mm]"
+  expect exact_parts("%b_%-d", python, go) == "[Jan]<_>[2]"
+  expect exact_parts("%b %e%H:%M", python, java) == "[MMM ppd][HH:mm]"
 }
 
 test "a fraction without its separator begins a clipped pattern" {
-  expect cleanly("%H%M%S_%f.jpg", python, go) == "[150405_]1[.000000.jpg]"
-  expect cleanly("%S%f7", python, go) == "[05]1[.000000]<7>"
-  expect cleanly("img_%f", python, go) == "<img_>1[.000000]"
-  expect cleanly("v2,%f", python, go) == "<v2>[,000000]"
-  expect cleanly("%f%f%S", python, go) == "1[.000000]1[.000000][05]"
+  expect exact_parts("%H%M%S_%f.jpg", python, go) == "[150405_]1[.000000.jpg]"
+  expect exact_parts("%S%f7", python, go) == "[05]1[.000000]<7>"
+  expect exact_parts("img_%f", python, go) == "<img_>1[.000000]"
+  expect exact_parts("v2,%f", python, go) == "<v2>[,000000]"
+  expect exact_parts("%f%f%S", python, go) == "1[.000000]1[.000000][05]"
 }
 
 test "a stand-in is clipped too, if none has a code of its own" {
   from = Dialect(:percent_code, [Code("%f", :fraction, :places(12))])
-  expect roughly("_%f", from, go)[0] == "<_>1[.000000000]"
-  expect roughly("_%f", from, table_of("F=.%N|S=%3N"))[0] == "[_S]"
-  expect cleanly("_%N", gnu_date, table_of("S=%3N|F=.%N")) == "<_>1[F]"
+  expect inexact_parts("_%f", from, go)[0] == "<_>1[.000000000]"
+  expect inexact_parts("_%f", from, table_of("F=.%N|S=%3N"))[0] == "[_S]"
+  expect exact_parts("_%N", gnu_date, table_of("S=%3N|F=.%N")) == "<_>1[F]"
 }
 
 test "nothing follows a clipped fraction that may print nothing" {
   from = Dialect(:percent_code, posix.codes + [Code("%f", :fraction, :trimmed_places(3))])
-  expect cleanly("%S%f.jpg", from, go) == "[05]1[.999]<.jpg>"
-  expect cleanly("%S%f%z", from, go) == "[05]1[.999][-0700]"
-  expect cleanly("v2 %S.%f.jpg", from, go) == "<v2 >[05.999.jpg]"
+  expect exact_parts("%S%f.jpg", from, go) == "[05]1[.999]<.jpg>"
+  expect exact_parts("%S%f%z", from, go) == "[05]1[.999][-0700]"
+  expect exact_parts("v2 %S.%f.jpg", from, go) == "<v2 >[05.999.jpg]"
 
   to = Dialect(:percent_code, [Code { spelling: "%f", pieces: parse(".%fZ", from) }])
-  expect roughly("%fZ", from, to)[0] == "<Z>"
+  expect inexact_parts("%fZ", from, to)[0] == "<Z>"
 
   trimmed = Code("%L", :fraction, :trimmed_places(3))
   with_trimmed = Dialect(:percent_code, python.codes + [trimmed], python.reserved)
-  expect cleanly("%S_%L.jpg", with_trimmed, go) == "[05_]1[.999]<.jpg>"
+  expect exact_parts("%S_%L.jpg", with_trimmed, go) == "[05_]1[.999]<.jpg>"
 }
 
 const no_week = "left out the week number counted from the first Sunday (zero-padded to 2), "
   + "since the target has no code for it"
 
 test "a field that the target lacks is reported as usual" {
-  expect roughly("cam1_%U_%k.mp4", python, go) == [
+  expect inexact_parts("cam1_%U_%k.mp4", python, go) == [
     "<cam1__>[15]<.mp4>",
     no_week,
     "replaced the hour from 0 to 23 (space-padded to 2) with the hour from 0 to 23 (zero-padded to 2), since the target has no code for it",
@@ -108,13 +108,14 @@ test "a field that the target lacks is reported as usual" {
 }
 
 test "a cut keeps the stand-in that a field would get alone, unless one pattern has a nearer one" {
-  expect roughly("%^bth", python, go) == ["[Jan]<th>"] + translate("%^b", python, go).warnings()
-  expect roughly(".%N", gnu_date, table_of("F=.%6N|S=%3N"))[0] == "[F]"
+  expect inexact_parts("%^bth", python, go)
+    == ["[Jan]<th>"] + translate("%^b", python, go).warnings()
+  expect inexact_parts(".%N", gnu_date, table_of("F=.%6N|S=%3N"))[0] == "[F]"
 }
 
 test "mix-ups are judged on all the parts together" {
-  expect cleanly("%I:%M v2 %p", python, go) == "[03:04]< v2 >[PM]"
-  expect roughly("%-m%U%-S", python, go) == [
+  expect exact_parts("%I:%M v2 %p", python, go) == "[03:04]< v2 >[PM]"
+  expect inexact_parts("%-m%U%-S", python, go) == [
     "[1][5]",
     no_week,
     "in the new pattern, a month stands in a time, where the minute was probably meant",
@@ -122,7 +123,7 @@ test "mix-ups are judged on all the parts together" {
 }
 
 test "the old pattern's mix-ups are reported" {
-  expect roughly("%G_v2_%m", python, go) == [
+  expect inexact_parts("%G_v2_%m", python, go) == [
     "<_v2_>[01]",
     "left out the ISO week-based year (zero-padded to 4), since the target has no code for it",
     "a week-based year is used with a calendar month, so dates near New Year will show the wrong year",
@@ -133,12 +134,12 @@ test "the old pattern's mix-ups are reported" {
   expect weekly.is_exact() and weekly.parts == [:pattern(pattern)]
   expect weekly.mix_ups == [:week_year_with_calendar_week]
   expect weekly.warnings() == translate(pattern, posix, glibc).warnings()
-  expect cleanly("%G-%V %Y-%U", posix, glibc) == "[%G-%V %Y-%U]"
+  expect exact_parts("%G-%V %Y-%U", posix, glibc) == "[%G-%V %Y-%U]"
 }
 
 test "without a field to write, there's no pattern" {
-  expect cleanly("", python, go) == ""
-  expect roughly("%c", python, go)
+  expect exact_parts("", python, go) == ""
+  expect inexact_parts("%c", python, go)
     == ["", "left out the locale's own date and time layout, since the target has no code for it"]
 
   text = translate_in_parts("Q1", python, each(go, java))
