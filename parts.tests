@@ -4,6 +4,7 @@ import ./datepattern {
 import ./dialects { glibc, gnu_date, go, java, posix, python, unicode }
 import ./helpers { shown, table_of }
 import ./fields { literals }
+import ./wordings { no_week }
 import ./writer { write_pattern }
 
 // The parts of a translation that has to be exact, with no warning.
@@ -95,9 +96,6 @@ test "nothing follows a clipped fraction that may print nothing" {
   with_trimmed = Dialect(:percent_code, python.codes + [trimmed], python.reserved)
   expect exact_parts("%S_%L.jpg", with_trimmed, go) == "[05_]1[.999]<.jpg>"
 }
-
-const no_week = "left out the week number counted from the first Sunday (zero-padded to 2), "
-  + "since the target has no code for it"
 
 test "a field that the target lacks is reported as usual" {
   expect inexact_parts("cam1_%U_%k.mp4", python, go) == [
