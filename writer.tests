@@ -1,5 +1,5 @@
 import ./dialect { Code, Quoting }
-import ./fields { field, literals }
+import ./fields { field }
 import ./reader { read_pattern }
 import ./tables/example_date { go }
 import ./tables/letters { java, unicode }
