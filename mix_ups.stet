@@ -1,6 +1,7 @@
 // Finds fields that are valid, but probably aren't what the pattern's author meant.
 
 import ./fields { Field, Meaning, Piece }
+import ./neighbors { Neighbor, Place, any_place_of }
 
 pub table MixUp                | explanation: Str {
   week_year_with_month         | "a week-based year is used with a calendar month, so dates near New Year will show the wrong year"
@@ -112,8 +113,10 @@ const months: List<Meaning> = [:month, :local_date, :local_date_time]
 const hours_12: List<Meaning> = [:hour_1_to_12, :hour_0_to_11]
 const hours_24: List<Meaning> = [:hour_0_to_23, :hour_1_to_24]
 const hours = hours_12 + hours_24
-const time_parts = hours + [Meaning.second]
-const date_parts = week_years + [Meaning.year, Meaning.day]
+
+// A minute or a month that's beside one of these seems to be in a time, or in a date.
+const signs_of_time = hours + [Meaning.second]
+const signs_of_date = week_years + [Meaning.year, Meaning.day]
 
 fn applies(mix_up: MixUp, pieces: [Piece]) -> Bool {
   match mix_up {
@@ -129,20 +132,17 @@ fn applies(mix_up: MixUp, pieces: [Piece]) -> Bool {
       and not has(pieces, [:year])
     :day_of_year_with_month =>
       has(pieces, [:day_of_year]) and has(pieces, [:month]) and not has(pieces, [:day])
-    :minute_in_date => has_minute_in_date(fields_in(pieces)) or has_minute_joined_to_date(pieces)
-    :month_in_time => has_month_in_time(fields_in(pieces)) or occurs(pieces, begins_month_by_colon)
+    :minute_in_date => has_minute_in_date(pieces)
+    :month_in_time => has_month_in_time(pieces)
     :fraction_without_second =>
       has(pieces, [:fraction]) and has(pieces, [:minute]) and not has(pieces, [:second])
     :hour_12_without_am_pm => has(pieces, hours_12) and not has(pieces, [:am_pm])
     :hour_24_with_am_pm =>
       has(pieces, hours_24) and has(pieces, [:am_pm]) and not has(pieces, hours_12)
     :no_fields => not pieces.is_empty() and pieces.all(piece => piece is :literal(_))
-    :month_name_in_time => occurs(pieces, begins_month_name_in_time)
-    :unix_seconds_after_minute => occurs(pieces, begins_minute_and_unix_seconds)
-    :whole_date_in_date => occurs(pieces, begins_whole_date)
-      and count_of(pieces, :month) > 1
-      and count_of(pieces, :year) > 1
-      and count_of(pieces, :day) == 1
+    :month_name_in_time => has_month_name_in_time(pieces)
+    :unix_seconds_after_minute => has_unix_seconds_after_minute(pieces)
+    :whole_date_in_date => has_whole_date_in_date(pieces)
     :week_year_with_other_week => has(pieces, week_years)
       and ((has(pieces, [:iso_week]) and not has(pieces, [:iso_week_year]))
         or (has(pieces, [:local_week]) and not has(pieces, [:local_week_year])))
@@ -157,115 +157,74 @@ fn count_of(pieces: [Piece], meaning: Meaning) -> Size {
   pieces.count(piece => piece is :field(found) and found.meaning == meaning)
 }
 
-// Says whether the pieces from some place onward pass the test.
-fn occurs(pieces: [Piece], begins: pure fn([Piece]) -> Bool) -> Bool {
-  for at in 0..pieces.size {
-    if begins(pieces[at..]) { return true }
-  }
-
-  false
+// As in "yyyy-mm-dd". One that's beside a time too could be right, so it only counts if there's
+// another minute, as in "dd mm HH:mm", or if it's joined to the date, as in "dd/mm ha".
+fn has_minute_in_date(pieces: [Piece]) -> Bool {
+  is_repeated = count_of(pieces, :minute) > 1
+  any_place_of(:minute, pieces, minute => {
+    minute.is_beside(signs_of_date)
+      and not is_minutes_place(minute)
+      and (not minute.is_beside(signs_of_time)
+        or is_repeated
+        or is_joined_date(minute.left)
+        or is_joined_date(minute.right))
+  })
 }
 
-fn fields_in(pieces: [Piece]) -> List<Field> {
-  pieces.filter_map(piece => if piece is :field(found) { found } else { none })
+fn is_joined_date(side: Neighbor?) -> Bool {
+  side is some(neighbor)
+    and signs_of_date.has(neighbor.field.meaning)
+    and neighbor.gap is :nothing | :one('/' | '-' | '.')
 }
 
-// As in "yyyy-mm-dd". One that's beside a time too, as in "dd/mm HH:mm", counts if there's another.
-fn has_minute_in_date(fields: [Field]) -> Bool {
-  is_repeated = fields.count(field => field.meaning is :minute) > 1
-  for at, field in fields {
-    if field.meaning is :minute
-        and is_beside(fields, at, date_parts)
-        and not is_minutes_place(fields, at)
-        and (is_repeated or not is_beside(fields, at, time_parts)) {
-      return true
-    }
-  }
-
-  false
-}
-
-// As in "dd/mm ha", where the separator shows that it's in the date, though an hour comes next.
-fn has_minute_joined_to_date(pieces: [Piece]) -> Bool {
-  fields = fields_in(pieces)
-  var fields_passed = 0
-  for at, piece in pieces {
-    minute_at: Size? = match joined_pair(pieces[at..], ['/', '-', '.']) {
-      some((:minute, other)) if date_parts.has(other) => fields_passed
-      some((other, :minute)) if date_parts.has(other) => fields_passed + 1
-      else => none
-    }
-
-    if minute_at is some(found) and not is_minutes_place(fields, found) { return true }
-    if piece is :field(_) { fields_passed += 1 }
-  }
-
-  false
-}
-
-// As in "HHMMss". One that's beside a date too, as in "HHMM dd/MM", counts if there's another.
-fn has_month_in_time(fields: [Field]) -> Bool {
-  is_repeated = fields.count(field => field.meaning is :month) > 1
-  for at, field in fields {
-    if is_month_number(field)
-        and is_minutes_place(fields, at)
-        and (is_repeated or not is_beside(fields, at, date_parts)) {
-      return true
-    }
-  }
-
-  false
+// As in "HHMMss". One that's beside a date too could be right, so it only counts if there's another
+// month, as in "HHMM dd/MM", or if a colon joins it to the time, as in "HH:MM dd".
+fn has_month_in_time(pieces: [Piece]) -> Bool {
+  is_repeated = count_of(pieces, :month) > 1
+  any_place_of(:month, pieces, month => {
+    month.field.style.is_number()
+      and is_minutes_place(month)
+      and (not month.is_beside(signs_of_date)
+        or is_repeated
+        or (month.follows(hours) and is_across_colon(month.left))
+        or (month.precedes([:second]) and is_across_colon(month.right)))
+  })
 }
 
 // A minute belongs after an hour, or before a second.
-fn is_minutes_place(fields: [Field], at: Size) -> Bool {
-  is_one_of(fields, at - 1, hours) or is_one_of(fields, at + 1, [:second])
-}
+fn is_minutes_place(place: Place) -> Bool { place.follows(hours) or place.precedes([:second]) }
 
-fn is_beside(fields: [Field], at: Size, meanings: [Meaning]) -> Bool {
-  is_one_of(fields, at - 1, meanings) or is_one_of(fields, at + 1, meanings)
-}
-
-fn is_one_of(fields: [Field], at: Int, meanings: [Meaning]) -> Bool {
-  fields.get(at) is some(field) and meanings.has(field.meaning)
-}
-
-// As in "HH:MM" and "MM:ss", where the colon shows that it's a time, whatever is around it.
-fn begins_month_by_colon(pieces: [Piece]) -> Bool {
-  [:field(left), :literal(':'), :field(right), ..] = pieces else return false
-  (hours.has(left.meaning) and is_month_number(right))
-    or (is_month_number(left) and right.meaning is :second)
-}
+fn is_across_colon(side: Neighbor?) -> Bool { side?.gap is some(:one(':')) }
 
 // As in "%h:%M" and "%h:%m".
-fn begins_month_name_in_time(pieces: [Piece]) -> Bool {
-  [:field(left), :literal(':'), :field(right), ..] = pieces else return false
-  left.meaning is :month
-    and left.style.is_name()
-    and (right.meaning is :minute or is_month_number(right))
+fn has_month_name_in_time(pieces: [Piece]) -> Bool {
+  any_place_of(:month, pieces, month => {
+    month.field.style.is_name()
+      and month.right is some(Neighbor { field: next, gap: :one(':') })
+      and (next.meaning is :minute or (next.meaning is :month and next.style.is_number()))
+  })
 }
 
 // As in "%M:%s" and "%M%s".
-fn begins_minute_and_unix_seconds(pieces: [Piece]) -> Bool {
-  joined_pair(pieces, [':']) is some((:minute, :unix_seconds))
+fn has_unix_seconds_after_minute(pieces: [Piece]) -> Bool {
+  any_place_of(:unix_seconds, pieces, seconds => {
+    seconds.follows([:minute]) and seconds.left?.gap is some(:nothing | :one(':'))
+  })
 }
 
-// Returns what the two fields at the front mean, if one separator or nothing is between them.
-fn joined_pair(pieces: [Piece], separators: [Char]) -> (Meaning, Meaning)? {
-  match pieces {
-    [:field(left), :field(right), ..] => (left.meaning, right.meaning)
-    [:field(left), :literal(c), :field(right), ..] if separators.has(c) =>
-      (left.meaning, right.meaning)
-    else => none
-  }
+// As in "%Y-%m-%D", where the rest of the pattern lacks only a day.
+fn has_whole_date_in_date(pieces: [Piece]) -> Bool {
+  any_place_of(:day, pieces, is_day_of_whole_date)
+    and count_of(pieces, :month) > 1
+    and count_of(pieces, :year) > 1
+    and count_of(pieces, :day) == 1
 }
 
-// The date is just as "%D" writes it.
-fn begins_whole_date(pieces: [Piece]) -> Bool {
-  pieces is [:field(month), :literal('/'), :field(day), :literal('/'), :field(year), ..]
-    and month == Field { meaning: :month, style: :zero_padded(2) }
-    and day == Field { meaning: :day, style: :zero_padded(2) }
-    and year == Field { meaning: :year, style: :last_two_digits }
+// The day and its neighbors are just as "%D" writes them.
+fn is_day_of_whole_date(day: Place) -> Bool {
+  month = Field { meaning: :month, style: :zero_padded(2) }
+  year = Field { meaning: :year, style: :last_two_digits }
+  day.field.style == :zero_padded(2)
+    and day.left == Neighbor { field: month, gap: :one('/') }
+    and day.right == Neighbor { field: year, gap: :one('/') }
 }
-
-fn is_month_number(field: Field) -> Bool { field.meaning is :month and field.style.is_number() }
