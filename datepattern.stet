@@ -10,6 +10,7 @@ import ./fields
 import ./grammar { reading }
 import ./keeping
 import ./losses
+import ./mix_up_specs { mixes_week_year_and_month }
 import ./mix_ups
 import ./outcome { Outcome, accounts_for, all_kept, output_of, written_pieces }
 import ./parts
@@ -125,8 +126,7 @@ spec fn is_faithful(
   to: Dialect,
 ) -> Bool {
   if translation.is_exact() and after != before { return false }
-  if mix_ups.mixes_week_year_and_month(before)
-      and not translation.mix_ups.has(:week_year_with_month) {
+  if mixes_week_year_and_month(before) and not translation.mix_ups.has(:week_year_with_month) {
     return false
   }
 
@@ -160,7 +160,7 @@ pub fn translate_strict(pattern: Str, from: Dialect, to: Dialect) -> Text
     reading(result.char_list(), to) == reading(pattern.char_list(), from)
   }
 
-  claim if succeeds { not mix_ups.mixes_week_year_and_month(parse(pattern, from)) }
+  claim if succeeds { not mixes_week_year_and_month(parse(pattern, from)) }
 
   translation = translate(pattern, from, to)
   if not (translation.is_exact() and translation.mix_ups.is_empty()) {

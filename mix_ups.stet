@@ -1,6 +1,11 @@
 // Finds fields that are valid, but probably aren't what the pattern's author meant.
 
-import ./fields { Field, Meaning, Piece }
+import ./fields { Field, Meaning, Piece, has_field }
+import ./mix_up_specs {
+  has_12_hour_clock, has_24_hour_clock, has_calendar_week_without_its_year, has_no_repeats,
+  has_week_with_other_week_year, has_week_without_its_year, mixes_week_year_and_day,
+  mixes_week_year_and_month, shows,
+}
 import ./neighbors { Neighbor, Place, any_place_of }
 
 pub table MixUp                | explanation: Str {
@@ -50,61 +55,6 @@ pub fn find_new_mix_ups(written: [Piece], old_mix_ups: [MixUp]) -> List<MixUp> {
   find_mix_ups(written).filter(mix_up => mix_up is not :no_fields and not old_mix_ups.has(mix_up))
 }
 
-pub spec fn has_no_repeats(mix_ups: [MixUp]) -> Bool {
-  every j in 0..mix_ups.size {
-    every i in 0..j { mix_ups[i] != mix_ups[j] }
-  }
-}
-
-// The locale's own date layouts, `%x` and `%c`, show a month too.
-pub spec fn mixes_week_year_and_month(pieces: [Piece]) -> Bool {
-  (any piece in pieces {
-    piece is :field(year) and year.meaning is :iso_week_year | :local_week_year
-  })
-    and any piece in pieces {
-      piece is :field(month) and month.meaning is :month | :local_date | :local_date_time
-    }
-}
-
-// These name their meanings apart from the lists below, so that a slip in one of those is caught.
-spec fn mixes_week_year_and_day(pieces: [Piece]) -> Bool {
-  (shows(pieces, :iso_week_year) or shows(pieces, :local_week_year))
-    and (shows(pieces, :day) or shows(pieces, :day_of_year) or shows(pieces, :quarter))
-}
-
-// `%U` and `%W` are counted by the calendar year, so they belong beside it.
-spec fn has_week_without_its_year(pieces: [Piece]) -> Bool {
-  (shows(pieces, :iso_week) or shows(pieces, :local_week))
-    and (shows(pieces, :year) or shows(pieces, :local_date) or shows(pieces, :local_date_time))
-    and not (shows(pieces, :iso_week_year) or shows(pieces, :local_week_year))
-}
-
-spec fn has_calendar_week_without_its_year(pieces: [Piece]) -> Bool {
-  (shows(pieces, :week_from_sunday) or shows(pieces, :week_from_monday))
-    and (shows(pieces, :iso_week_year) or shows(pieces, :local_week_year))
-    and not shows(pieces, :year)
-}
-
-spec fn has_week_with_other_week_year(pieces: [Piece]) -> Bool {
-  match (shows(pieces, :iso_week_year), shows(pieces, :local_week_year)) {
-    (true, false) => shows(pieces, :local_week)
-    (false, true) => shows(pieces, :iso_week)
-    else => false
-  }
-}
-
-spec fn has_12_hour_clock(pieces: [Piece]) -> Bool {
-  shows(pieces, :hour_1_to_12) or shows(pieces, :hour_0_to_11)
-}
-
-spec fn has_24_hour_clock(pieces: [Piece]) -> Bool {
-  shows(pieces, :hour_0_to_23) or shows(pieces, :hour_1_to_24)
-}
-
-pub spec fn shows(pieces: [Piece], meaning: Meaning) -> Bool {
-  any piece in pieces { piece is :field(found) and found.meaning == meaning }
-}
-
 const week_years: List<Meaning> = [:iso_week_year, :local_week_year]
 
 // A locale's own date layout has a calendar year and a month in it.
@@ -120,33 +70,73 @@ const signs_of_date = week_years + [Meaning.year, Meaning.day]
 
 fn applies(mix_up: MixUp, pieces: [Piece]) -> Bool {
   match mix_up {
-    :week_year_with_month => has(pieces, week_years) and has(pieces, months)
-    :week_year_with_day => has(pieces, week_years)
-      and has(pieces, [:day, :day_of_year, :quarter])
-      and not has(pieces, months)
-    :calendar_year_with_week => has(pieces, calendar_years)
-      and has(pieces, [:iso_week, :local_week])
-      and not has(pieces, week_years)
-    :week_year_with_calendar_week => has(pieces, week_years)
-      and has(pieces, [:week_from_sunday, :week_from_monday])
-      and not has(pieces, [:year])
-    :day_of_year_with_month =>
-      has(pieces, [:day_of_year]) and has(pieces, [:month]) and not has(pieces, [:day])
+    :week_year_with_month => has_week_year_with_month(pieces)
+    :week_year_with_day => has_week_year_with_day(pieces)
+    :calendar_year_with_week => has_calendar_year_with_week(pieces)
+    :week_year_with_calendar_week => has_week_year_with_calendar_week(pieces)
+    :day_of_year_with_month => has_day_of_year_with_month(pieces)
     :minute_in_date => has_minute_in_date(pieces)
     :month_in_time => has_month_in_time(pieces)
-    :fraction_without_second =>
-      has(pieces, [:fraction]) and has(pieces, [:minute]) and not has(pieces, [:second])
-    :hour_12_without_am_pm => has(pieces, hours_12) and not has(pieces, [:am_pm])
-    :hour_24_with_am_pm =>
-      has(pieces, hours_24) and has(pieces, [:am_pm]) and not has(pieces, hours_12)
-    :no_fields => not pieces.is_empty() and pieces.all(piece => piece is :literal(_))
+    :fraction_without_second => has_fraction_without_second(pieces)
+    :hour_12_without_am_pm => has_hour_12_without_am_pm(pieces)
+    :hour_24_with_am_pm => has_hour_24_with_am_pm(pieces)
+    :no_fields => has_text_but_no_fields(pieces)
     :month_name_in_time => has_month_name_in_time(pieces)
     :unix_seconds_after_minute => has_unix_seconds_after_minute(pieces)
     :whole_date_in_date => has_whole_date_in_date(pieces)
-    :week_year_with_other_week => has(pieces, week_years)
-      and ((has(pieces, [:iso_week]) and not has(pieces, [:iso_week_year]))
-        or (has(pieces, [:local_week]) and not has(pieces, [:local_week_year])))
+    :week_year_with_other_week => has_week_year_with_other_week(pieces)
   }
+}
+
+// ---- Rules on which fields a pattern has, wherever they are
+
+fn has_week_year_with_month(pieces: [Piece]) -> Bool {
+  has(pieces, week_years) and has(pieces, months)
+}
+
+// With a month too, the rule above has already said it.
+fn has_week_year_with_day(pieces: [Piece]) -> Bool {
+  has(pieces, week_years)
+    and has(pieces, [:day, :day_of_year, :quarter])
+    and not has(pieces, months)
+}
+
+fn has_calendar_year_with_week(pieces: [Piece]) -> Bool {
+  has(pieces, calendar_years)
+    and has(pieces, [:iso_week, :local_week])
+    and not has(pieces, week_years)
+}
+
+fn has_week_year_with_calendar_week(pieces: [Piece]) -> Bool {
+  has(pieces, week_years)
+    and has(pieces, [:week_from_sunday, :week_from_monday])
+    and not has(pieces, [:year])
+}
+
+fn has_week_year_with_other_week(pieces: [Piece]) -> Bool {
+  has(pieces, week_years)
+    and ((has(pieces, [:iso_week]) and not has(pieces, [:iso_week_year]))
+      or (has(pieces, [:local_week]) and not has(pieces, [:local_week_year])))
+}
+
+fn has_day_of_year_with_month(pieces: [Piece]) -> Bool {
+  has(pieces, [:day_of_year]) and has(pieces, [:month]) and not has(pieces, [:day])
+}
+
+fn has_fraction_without_second(pieces: [Piece]) -> Bool {
+  has(pieces, [:fraction]) and has(pieces, [:minute]) and not has(pieces, [:second])
+}
+
+fn has_hour_12_without_am_pm(pieces: [Piece]) -> Bool {
+  has(pieces, hours_12) and not has(pieces, [:am_pm])
+}
+
+fn has_hour_24_with_am_pm(pieces: [Piece]) -> Bool {
+  has(pieces, hours_24) and has(pieces, [:am_pm]) and not has(pieces, hours_12)
+}
+
+fn has_text_but_no_fields(pieces: [Piece]) -> Bool {
+  not pieces.is_empty() and not has_field(pieces)
 }
 
 fn has(pieces: [Piece], meanings: [Meaning]) -> Bool {
@@ -156,6 +146,8 @@ fn has(pieces: [Piece], meanings: [Meaning]) -> Bool {
 fn count_of(pieces: [Piece], meaning: Meaning) -> Size {
   pieces.count(piece => piece is :field(found) and found.meaning == meaning)
 }
+
+// ---- Rules on where a field stands
 
 // As in "yyyy-mm-dd". One that's beside a time too could be right, so it only counts if there's
 // another minute, as in "dd mm HH:mm", or if it's joined to the date, as in "dd/mm ha".

@@ -5,7 +5,8 @@ import ./datepattern {
 }
 import ./grammar { reading }
 import ./keeping { already_suits, can_protect }
-import ./mix_ups { shows }
+import ./mix_up_specs { has_no_repeats, mixes_week_year_and_month, shows }
+import ./mix_ups
 import ./outcome { Outcome, accounts_for, output_of }
 import ./parts { joined }
 import ./refusals
@@ -14,7 +15,7 @@ import ./refusals
 pub proof fn new_pattern_is_warned_of(pattern: Str, from: Dialect, to: Dialect) {
   claim if translate(pattern, from, to) returns translation
       and reading(translation.pattern.char_list(), to) is some(after)
-      and mix_ups.mixes_week_year_and_month(after) {
+      and mixes_week_year_and_month(after) {
     translation.mix_ups.has(:week_year_with_month)
   }
 }
@@ -99,7 +100,7 @@ pub proof fn mix_ups_are_told_apart(pattern: Str, from: Dialect, to: Dialect) {
   }
 
   claim if translate(pattern, from, to) returns translation {
-    mix_ups.has_no_repeats(translation.mix_ups + translation.new_mix_ups)
+    has_no_repeats(translation.mix_ups + translation.new_mix_ups)
   }
 }
 
