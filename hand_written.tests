@@ -111,6 +111,8 @@ test "codes with text between them translate exactly into their own table" (
   notation: Notation,
   layouts: List<(Fragment, List<Fragment>)>,
 ) {
+  set_time_limit(120s)  // A table of hundreds of rows can take half a minute.
+
   var codes = List<Code>()
   for i, (first, more) in layouts {
     parts = [first] + more.first_items(4)
