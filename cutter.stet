@@ -8,10 +8,10 @@ import ./grammar { as_literals, reading, spelled }
 import ./keeping { keeps_all_it_can }
 import ./layout { Layout, holds_field, is_between_codes }
 import ./names { find_winning_rival }
-import ./outcome { Outcome, accounts_for, output_of, written_pieces }
+import ./outcome { Outcome, accounts_for, harm_of, output_of, written_pieces }
 import ./parts { Part, are_well_formed, is_clip, is_well_formed, joined, meaning_of }
 import ./plan { parts_must_keep, plan_steps }
-import ./proposals { Proposal, harm_of, proposals }
+import ./proposals { Proposal, proposals }
 import ./quotes { quote, text_in }
 import ./stand_ins { distance }
 import ./writer { write_pattern }

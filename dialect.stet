@@ -1,6 +1,6 @@
 // A dialect is a notation, and a table of the codes that it has.
 
-import ./fields { Meaning, Piece, Style, field }
+import ./fields { Field, Meaning, Piece, Style, field }
 import ./grammar { spelled }
 
 pub type Notation =
@@ -111,6 +111,11 @@ proof fn chars_decide_text(a: Str, b: Str) {
   prove b.char_list() == spelled(b)
 
   utf8_back(a, b)
+}
+
+// Says whether some code stands for just this field, and not for it among other pieces.
+internal fn Dialect.has_own_code(self, wanted: Field) -> Bool {
+  @codes.any(code => code.pieces == [:field(wanted)])
 }
 
 // A code that looked like the notation's quoting would leave some text with no way to be written.

@@ -21,11 +21,35 @@ pub fn Outcome.written(self) -> Piece? {
   }
 }
 
+// Harm ranks the ways to write a pattern. Dropping a piece is as bad as replacing two.
+pub const harm_of_dropping = 2
+
+pub fn harm_of(outcome: Outcome) -> Int {
+  match outcome {
+    :kept(_) => 0
+    :replaced(_, _) => 1
+    :dropped(_) => harm_of_dropping
+  }
+}
+
 pub fn all_kept(pieces: [Piece]) -> List<Outcome> {
   claim accounts_for(result, pieces) and output_of(result) == pieces
   claim every outcome in result { outcome is :kept(_) }
 
   pieces.map(piece => :kept(piece))
+}
+
+// Keeps the text, and drops the fields.
+pub fn fields_dropped(pieces: [Piece]) -> List<Outcome> {
+  claim accounts_for(result, pieces)
+  claim drops_just_fields(result)
+  claim output_of(result) == pieces.filter(piece => piece is :literal(_))
+
+  pieces.map(piece => if piece is :literal(_) { :kept(piece) } else { :dropped(piece) })
+}
+
+pub spec fn drops_just_fields(outcomes: [Outcome]) -> Bool {
+  every outcome in outcomes { outcome is :kept(:literal(_)) | :dropped(:field(_)) }
 }
 
 pub fn written_pieces(outcomes: [Outcome]) -> List<Piece> {

@@ -7,8 +7,8 @@ import ./fields { Piece }
 import ./forms { Form, are_forms_of, forms_of, is_form_of }
 import ./keeping { keeps_all_it_can }
 import ./names { find_winning_rival, is_name }
-import ./outcome { Outcome, accounts_for, accounts_for_end, output_of }
-import ./proposals { Proposal, harm_of, has_own_code, propose_code, text_only }
+import ./outcome { Outcome, accounts_for, accounts_for_end, fields_dropped, harm_of, output_of }
+import ./proposals { Proposal, propose_code }
 import ./stand_ins { Distance }
 
 // The pieces that one code writes. With no form, it's a character of text or a dropped field.
@@ -47,7 +47,7 @@ pub fn plan_steps(pieces: [Piece], dialect: Dialect) -> List<Step> {
 // Parts keep all text, and each field that has a code of its own.
 pub fn parts_must_keep(piece: Piece, dialect: Dialect) -> Bool {
   :field(wanted) = piece else return true
-  has_own_code(wanted, dialect)
+  dialect.has_own_code(wanted)
 }
 
 // The last step of a plan for the pattern's first pieces.
@@ -115,7 +115,7 @@ fn choose_last(
 
   is_required = parts_must_keep(pieces[earlier.size], dialect)
   var choices = List<Choice>()
-  without_code = Proposal { spelling: [], outcomes: text_only(pieces[earlier.size..]) }
+  without_code = Proposal { spelling: [], outcomes: fields_dropped(pieces[earlier.size..]) }
   if not is_required or without_code.harm() == 0 {
     choices.push(ranked(without_code, none, earlier, dialect))
   }

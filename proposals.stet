@@ -2,10 +2,13 @@
 // for its place, since the writer reads each one back before it uses it.
 
 import ./dialect { Code, Dialect, Quoting }
-import ./fields { Field, Piece }
+import ./fields { Piece }
 import ./grammar { as_literals, reads_as, spelled }
 import ./keeping { can_protect, has_code, is_plain, leaves_room }
-import ./outcome { Outcome, accounts_for, accounts_for_end, output_of, written_pieces }
+import ./outcome {
+  Outcome, accounts_for, accounts_for_end, drops_just_fields, fields_dropped, harm_of,
+  harm_of_dropping, output_of, written_pieces,
+}
 import ./quotes { quote, text_in }
 import ./reader { first_token }
 import ./stand_ins { Distance, can_stand_in, distance, exact }
@@ -113,22 +116,8 @@ fn rank(way: Proposal, pieces: [Piece], dialect: Dialect) -> (Int, Int) {
 // Counts the fields that a shorthand keeps, and that have no code of their own. None is saved at
 // the price of replacing a field that has one.
 pub fn Proposal.fields_saved(self, dialect: Dialect) -> Size {
-  if @outcomes.last() is some(:replaced(wanted, _)) and has_own_code(wanted, dialect) { return 0 }
-  @outcomes.count(outcome => outcome is :kept(:field(kept)) and not has_own_code(kept, dialect))
-}
-
-pub fn has_own_code(field: Field, dialect: Dialect) -> Bool {
-  dialect.codes.any(code => code.pieces == [:field(field)])
-}
-
-const harm_of_dropping = 2
-
-pub fn harm_of(outcome: Outcome) -> Int {
-  match outcome {
-    :kept(_) => 0
-    :replaced(_, _) => 1
-    :dropped(_) => harm_of_dropping
-  }
+  if @outcomes.last() is some(:replaced(wanted, _)) and dialect.has_own_code(wanted) { return 0 }
+  @outcomes.count(outcome => outcome is :kept(:field(kept)) and not dialect.has_own_code(kept))
 }
 
 pub fn Proposal.harm(self) -> Int { @outcomes.last().map(harm_of) else 0 }
@@ -283,7 +272,7 @@ fn quoted(phrase: [Piece], quoting: Quoting) -> Proposal {
   }
 
   text = text_in(phrase)
-  proposal = Proposal { spelling: quote(text, quoting), outcomes: text_only(phrase) }
+  proposal = Proposal { spelling: quote(text, quoting), outcomes: fields_dropped(phrase) }
   prove every dialect: Dialect {
     if dialect.notation == :repeated_letter(quoting) and quotes.can_quote(text, quoting) {
       always_fits(proposal, dialect)
@@ -312,17 +301,4 @@ proof fn quotes_always_fit(way: Proposal, text: [Char], quoting: Quoting, dialec
   } by {
     quotes.quoted_text_reads_back(text, rest, quoting)
   }
-}
-
-// Keeps a phrase's text, and drops its fields.
-pub fn text_only(phrase: [Piece]) -> List<Outcome> {
-  claim accounts_for(result, phrase)
-  claim drops_just_fields(result)
-  claim output_of(result) == phrase.filter(piece => piece is :literal(_))
-
-  phrase.map(piece => if piece is :literal(_) { :kept(piece) } else { :dropped(piece) })
-}
-
-spec fn drops_just_fields(outcomes: [Outcome]) -> Bool {
-  every outcome in outcomes { outcome is :kept(:literal(_)) | :dropped(:field(_)) }
 }

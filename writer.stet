@@ -7,8 +7,10 @@ import ./grammar { reading, reads_as, spelled }
 import ./keeping { has_code, keeps_fields, keeps_text, leaves_room }
 import ./name_risk { name_at_risk }
 import ./names { find_winning_rival, is_name, loses_name }
-import ./outcome { Outcome, accounts_for, accounts_for_end, output_of, written_pieces }
-import ./proposals { Proposal, fits, last_phrase, proposals, text_only }
+import ./outcome {
+  Outcome, accounts_for, accounts_for_end, fields_dropped, output_of, written_pieces,
+}
+import ./proposals { Proposal, fits, last_phrase, proposals }
 import ./quotes { text_in }
 
 pub data Written { pattern: Text, outcomes: List<Outcome> }
@@ -90,7 +92,7 @@ fn write_last(
   if last is :literal(_) and dialect.notation.apostrophes() is some(quoting) {
     phrase = last_phrase(pieces, quoting, dialect)
     draft.prepend_in_apostrophes(text_in(phrase), dialect)
-    return text_only(phrase)
+    return fields_dropped(phrase)
   }
 
   [:dropped(last)]
