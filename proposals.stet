@@ -93,8 +93,15 @@ pub spec fn is_clear(rest: [Char], dialect: Dialect) -> Bool {
   if dialect.notation is :repeated_letter(quoting) { quotes.can_follow_quote(rest, quoting) }
 }
 
-// Lower is better.
-fn rank(way: Proposal, pieces: [Piece], dialect: Dialect) -> (Int, Int) {
+// Lower is better, and the harm only breaks a tie.
+data Rank {
+  minus_fields_saved: Int,
+  harm: Int,  // This counts the piece before the proposal too.
+}
+
+Rank is Ordered
+
+fn rank(way: Proposal, pieces: [Piece], dialect: Dialect) -> Rank {
   require way.outcomes.size <= pieces.size
 
   spec has_exact_code =
@@ -103,14 +110,17 @@ fn rank(way: Proposal, pieces: [Piece], dialect: Dialect) -> (Int, Int) {
       and way.outcomes is [:kept(_)]
       and leaves_room(pieces[..pieces.size - 1], dialect)
       and is_clear(way.spelling, dialect) {
-    result == (0, 0)
+    result.minus_fields_saved == 0 and result.harm == 0
   }
 
   claim if has_exact_code and way.outcomes.last() is some(:replaced(_, _)) {
-    result.0 == 0 and result.1 > 0
+    result.minus_fields_saved == 0 and result.harm > 0
   }
 
-  (-way.fields_saved(dialect), way.harm() + harm_to_previous(way, pieces, dialect))
+  Rank {
+    minus_fields_saved: -way.fields_saved(dialect),
+    harm: way.harm() + harm_to_previous(way, pieces, dialect),
+  }
 }
 
 // Counts the fields that a shorthand keeps, and that have no code of their own. None is saved at

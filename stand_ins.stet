@@ -41,13 +41,24 @@ spec fn count_the_same(a: Meaning, b: Meaning) -> Bool {
   a == b or any group in groups { group.has(a) and group.has(b) }
 }
 
-// Lower is nearer.
+// How far a stand-in is from what was wanted. Lower is nearer, and each field only breaks a tie in
+// those above it.
+pub data Distance {
+  has_other_meaning: Bool,
+  styles_apart: Int,
+  places_apart: Int,  // This is only for fractions.
+}
+
+Distance is Ordered
+
+pub const exact = Distance { has_other_meaning: false, styles_apart: 0, places_apart: 0 }
+
 pub fn distance(wanted: Field, offered: Field) -> Distance {
-  (
-    offered.meaning != wanted.meaning,
-    style_distance(wanted.style, offered.style),
-    places_apart(wanted.style, offered.style),
-  )
+  Distance {
+    has_other_meaning: offered.meaning != wanted.meaning,
+    styles_apart: style_distance(wanted.style, offered.style),
+    places_apart: places_apart(wanted.style, offered.style),
+  }
 }
 
 // Any style of the same meaning is nearer than another meaning, which would print another value.
@@ -56,10 +67,6 @@ pub proof fn same_meaning_is_nearer(wanted: Field, restyled: Field, other: Field
 
   claim distance(wanted, restyled) < distance(wanted, other)
 }
-
-pub type Distance = (Bool, Int, Int)
-
-pub const exact: Distance = (false, 0, 0)
 
 fn style_distance(wanted: Style, offered: Style) -> Int {
   if offered == wanted { return 0 }
