@@ -11,8 +11,9 @@ import ./names { find_winning_rival }
 import ./outcome { Outcome, accounts_for, harm_of, output_of, written_pieces }
 import ./parts { Part, are_well_formed, is_clip, is_well_formed, joined, meaning_of }
 import ./plan { parts_must_keep, plan_steps }
-import ./proposals { Proposal, proposals }
+import ./proposal { Proposal }
 import ./quotes { quote, text_in }
+import ./ranking { ranked_proposals }
 import ./stand_ins { distance }
 import ./writer { write_pattern }
 
@@ -265,7 +266,7 @@ fn write_token(
   claim if result is none { draft.chars() == (old draft).chars() }
   claim draft.chars().ends_with((old draft).chars())
 
-  for way in proposals(layout.pieces[first..end], dialect) {
+  for way in ranked_proposals(layout.pieces[first..end], dialect) {
     invariant draft.chars() == (old draft).chars()
 
     start = end - way.outcomes.size

@@ -3,7 +3,7 @@
 import ./dialect { Code, Dialect }
 import ./fields { Field, Piece }
 import ./names { loses_name }
-import ./proposals { Proposal }
+import ./proposal { Proposal }
 import ./reader { first_token }
 import ./stand_ins { can_stand_in }
 

@@ -6,9 +6,10 @@ import ./dialect { Dialect }
 import ./fields { Piece }
 import ./forms { Form, are_forms_of, forms_of, is_form_of }
 import ./keeping { keeps_all_it_can }
+import ./matching { propose_code }
 import ./names { find_winning_rival, is_name }
 import ./outcome { Outcome, accounts_for, accounts_for_end, fields_dropped, harm_of, output_of }
-import ./proposals { Proposal, propose_code }
+import ./proposal { Proposal }
 import ./stand_ins { Distance }
 
 // The pieces that one code writes. With no form, it's a character of text or a dropped field.

@@ -10,8 +10,10 @@ import ./names { find_winning_rival, is_name, loses_name }
 import ./outcome {
   Outcome, accounts_for, accounts_for_end, fields_dropped, output_of, written_pieces,
 }
-import ./proposals { Proposal, fits, last_phrase, proposals }
+import ./phrases { last_phrase }
+import ./proposal { Proposal, fits }
 import ./quotes { text_in }
+import ./ranking { ranked_proposals }
 
 pub data Written { pattern: Text, outcomes: List<Outcome> }
 
@@ -74,7 +76,7 @@ fn write_last(
   }
 
   // The favorite is the first way that fits. It nearly always wins, so it's written at once.
-  ways = proposals(pieces, dialect)
+  ways = ranked_proposals(pieces, dialect)
   size = draft.chars().size
   if write_first_fit(ways, dialect, edit draft) is some(at) {
     favorite = ways[at]
@@ -193,7 +195,8 @@ fn foresee(
     invariant draft.chars().ends_with((old draft).chars())
 
     end = pieces.size - backward.size
-    names_first = proposals(pieces[..end], dialect).sorted_by(way => way.outcomes.any(loses_name))
+    names_first =
+      ranked_proposals(pieces[..end], dialect).sorted_by(way => way.outcomes.any(loses_name))
     match write_first_fit(names_first, dialect, edit draft) {
       some(at) => backward.append(names_first[at].outcomes.reversed())
       none => backward.push(:dropped(pieces[end - 1]))
