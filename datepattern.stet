@@ -12,9 +12,10 @@ import ./keeping
 import ./losses
 import ./mix_up_specs { mixes_week_year_and_month }
 import ./mix_ups
-import ./outcome { Outcome, accounts_for, all_kept, output_of, written_pieces }
+import ./outcome { Outcome, accounts_for, all_kept, output_of }
 import ./parts
 import ./reader
+import ./reports { Report, are_warnings_of }
 import ./writer
 
 pub type Piece = fields.Piece
@@ -53,24 +54,13 @@ pub type Translation {
 }
 
 // Says whether the new pattern reads back as the same fields and literals as the old one.
-pub fn Translation.is_exact(self) -> Bool { @losses.is_empty() }
+pub fn Translation.is_exact(self) -> Bool { reports.is_exact(@losses) }
 
 // Every loss, then the old pattern's mix-ups and then the new one's, in words.
 pub fn Translation.warnings(self) -> List<Text> {
-  claim result.size == @losses.size + @mix_ups.size + @new_mix_ups.size
-  claim every i, loss in @losses { result[i] == loss.text() }
-  claim every i, mix_up in @mix_ups { result[@losses.size + i] == mix_up.explanation }
-  claim every i, mix_up in @new_mix_ups {
-    result[@losses.size + @mix_ups.size + i] == "in the new pattern, {mix_up.explanation}"
-  }
+  claim are_warnings_of(result, @losses, @mix_ups, @new_mix_ups)
 
-  in_words(@losses, @mix_ups, @new_mix_ups)
-}
-
-fn in_words(lost: [Loss], old_mix_ups: [MixUp], new_mix_ups: [MixUp]) -> List<Text> {
-  lost.map(loss => loss.text())
-    + old_mix_ups.map(mix_up => mix_up.text())
-    + new_mix_ups.map(mix_up => "in the new pattern, {mix_up.explanation}")
+  reports.warnings(@losses, @mix_ups, @new_mix_ups)
 }
 
 // Rewrites a pattern in another dialect, unless it already suits that one. It only fails if the
@@ -97,14 +87,8 @@ pub fn translate(pattern: Str, from: Dialect, to: Dialect) -> Translation fails 
     writer.write_pattern(pieces, to)
   }
 
-  old_mix_ups = mix_ups.find_mix_ups(pieces)
-
-  Translation {
-    pattern: written.pattern,
-    losses: losses.find_losses(written.outcomes, to),
-    mix_ups: old_mix_ups,
-    new_mix_ups: mix_ups.find_new_mix_ups(written_pieces(written.outcomes), old_mix_ups),
-  }
+  Report { losses, mix_ups, new_mix_ups } = Report(pieces, written.outcomes, to)
+  Translation { pattern: written.pattern, losses, mix_ups, new_mix_ups }
 }
 
 // It isn't enough that the target accepts the pattern. Java accepts Unicode's "uu", but cuts the
@@ -179,18 +163,13 @@ pub type TranslationInParts {
 }
 
 // Says whether the parts together read back as the same fields and literals as the old pattern.
-pub fn TranslationInParts.is_exact(self) -> Bool { @losses.is_empty() }
+pub fn TranslationInParts.is_exact(self) -> Bool { reports.is_exact(@losses) }
 
 // Every loss, then the old pattern's mix-ups and then the parts', in words.
 pub fn TranslationInParts.warnings(self) -> List<Text> {
-  claim result.size == @losses.size + @mix_ups.size + @new_mix_ups.size
-  claim every i, loss in @losses { result[i] == loss.text() }
-  claim every i, mix_up in @mix_ups { result[@losses.size + i] == mix_up.explanation }
-  claim every i, mix_up in @new_mix_ups {
-    result[@losses.size + @mix_ups.size + i] == "in the new pattern, {mix_up.explanation}"
-  }
+  claim are_warnings_of(result, @losses, @mix_ups, @new_mix_ups)
 
-  in_words(@losses, @mix_ups, @new_mix_ups)
+  reports.warnings(@losses, @mix_ups, @new_mix_ups)
 }
 
 // Rewrites a pattern as parts, to keep the text and the fields that no one pattern could. It fails
@@ -224,14 +203,8 @@ pub fn translate_in_parts(pattern: Str, from: Dialect, to: Dialect) -> Translati
     cutter.write_parts(pieces, to)
   }
 
-  old_mix_ups = mix_ups.find_mix_ups(pieces)
-
-  TranslationInParts {
-    parts: written.parts,
-    losses: losses.find_losses(written.outcomes, to),
-    mix_ups: old_mix_ups,
-    new_mix_ups: mix_ups.find_new_mix_ups(written_pieces(written.outcomes), old_mix_ups),
-  }
+  Report { losses, mix_ups, new_mix_ups } = Report(pieces, written.outcomes, to)
+  TranslationInParts { parts: written.parts, losses, mix_ups, new_mix_ups }
 }
 
 // What parts promise, given what the old pattern means and what they mean together.
