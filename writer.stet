@@ -81,9 +81,10 @@ fn write_last(
   if write_first_fit(ways, dialect, edit draft) is some(at) {
     favorite = ways[at]
     name_at = name_at_risk(favorite, ways, pieces, dialect) else return favorite.outcomes
+    rivals = rivals_of(favorite, ways[at + 1..], pieces, touches_field, dialect)
+    if rivals.is_empty() { return favorite.outcomes }
 
     draft.keep_last(size)
-    rivals = rivals_of(favorite, ways[at + 1..], pieces, touches_field, dialect)
     winner = choose_winner(favorite, rivals, pieces, name_at, dialect, edit draft)
     if not try_write(winner, dialect, edit draft) { never }
     return winner.outcomes
@@ -154,8 +155,6 @@ fn choose_winner(
   require name_at <= pieces.size
   claim draft.chars() == (old draft).chars()
   claim result == favorite or (rivals.has(result) and fits(result, draft.chars(), dialect))
-
-  if rivals.is_empty() { return favorite }
 
   // Losing one padding can cost the next, and at last a field, as in Java's "ddppdppM". Looking no
   // further than the name before keeps the writer's time linear.
