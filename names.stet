@@ -46,7 +46,7 @@ type Price = nothing | padding | more
 
 // Returns none unless the rival has a name where the favorite has made it a number.
 fn price_of_sparing_name(rival: [Outcome], favorite: [Outcome]) -> Price? {
-  require rival.size == favorite.size
+  proved require rival.size == favorite.size
 
   var spares_name = false, highest = Price.nothing
   for at, outcome in rival {
