@@ -1,7 +1,8 @@
 # datepattern
-Translates date format patterns among percent codes (`%d %b %Y`), repeated letters (`dd MMM yyyy`) and example dates (`02 Jan 2006`). It quotes literal text as the target needs, and reports whatever the target can't express.
+One application may need the same date layout as `%d %b %Y` in Python, `dd MMM yyyy` in Java and `02 Jan 2006` in Go. This Stet package translates such a pattern from one formatter's notation to another's. It quotes your text as the new formatter needs, and warns you of anything that was lost or that looks like a mistake. It doesn't format dates itself.
 
-Add it to a Stet program with `stet add PATH/TO/THIS/FOLDER local/datepattern`, and then:
+## Translating a pattern
+Add the package to a Stet program with `stet add PATH/TO/THIS/FOLDER local/datepattern`. Put this in the program's src/main.stet, and run it with `stet run src/main.stet`.
 
 ```stet
 import local/datepattern { translate, translate_strict }
@@ -22,40 +23,54 @@ dd MMM yyyy 'at' HH:mm
 Q, _2 Jan (exact: false)
 left out the text "1", which the target would misread
 ```
-demo/main.stet is a longer example, which takes your own strftime patterns as arguments. Build it with `stet build demo/main.stet -o tmp/demo`.
+
+A pattern is made of text and of *fields*, such as the day of the month padded to two digits. A *code*, such as `%d`, is how a formatter spells a field, and a *dialect* is the table of one formatter's codes. The dialect that you translate from is the *source*, and the other is the *target*.
 
 | Call | What it does |
 |-|-|
-| `translate(pattern, from, to)` | Returns a `Translation`. It fails with a `PatternError` if the pattern has a code that `from` doesn't list, or an unfinished quote. |
-| `translate_strict(pattern, from, to)` | Returns just the new pattern, and also fails with `HasWarnings`. |
+| `translate(pattern, from, to)` | Returns a `Translation`, which has the new `pattern` and its warnings. It fails with a `PatternError` if the pattern has a code that the source doesn't list, or an unfinished quote. |
+| `translate_strict(pattern, from, to)` | Returns just the new pattern, and also fails with `HasWarnings` if there's any warning. |
 | `translate_in_parts(pattern, from, to)` | Returns a `TranslationInParts`, which loses no text. It fails just as `translate` does. |
-| `parse(pattern, from)` | Lists the pattern's literal characters and its fields, each with a meaning and a style, such as its padding. |
+| `parse(pattern, from)` | Lists the pattern's characters of text and its fields, each with a meaning and a style, such as its padding. |
 
-A `Translation` has the new `pattern`, and three lists that `warnings()` puts into words, in this order:
-- `losses` are the fields and text that were left out, and the fields that were replaced by the nearest that the target has. It `is_exact()` if there are none.
-- `mix_ups` are likely mistakes in the pattern that you gave, such as `YYYY-MM-dd`, `yyyy-mm-dd`, `HH:MM` or `hh:mm` with no AM/PM. They're translated as they stand, so an exact translation can have some.
-- `new_mix_ups` are those that the new pattern has and yours doesn't, since a stand-in or a dropped piece brought them in. `%Y-%U` is sound, but in Java it becomes `yyyy-ww`, which shows the wrong year near New Year. Each one's warning begins "in the new pattern, ". Being only text doesn't count as one, and an exact translation has none.
+These dialects are included, and you can write your own, as shown further down.
 
-A pattern can't always show what its author meant. So these checks can miss a slip, as in `HH mm/dd`, or warn of a sound pattern, such as `%Y/%m/%d/%H/%m-%d.log`.
+| In `dialects` | Notation | For |
+|-|-|-|
+| `posix` | percent codes | strftime in any C library |
+| `glibc` | percent codes | strftime on Linux, with flags such as `%-d` |
+| `python` | percent codes | `datetime.strftime` on Linux, with `%f` |
+| `gnu_date` | percent codes | GNU `date`, with `%3N` and `%:z` |
+| `unicode` | repeated letters | ICU, and others that follow UTS #35 |
+| `java` | repeated letters | `DateTimeFormatter` |
+| `go` | example date | `time.Format` |
 
-An exact translation has the same fields, but two formatters can still print them differently. It assumes that:
-- both use the same language and the Gregorian calendar, which ICU doesn't in Thailand or before 1582
-- both have the same words for a name, which they often don't for zones. In Kolkata, `%Z` prints `IST` and ICU's `z` prints `GMT+5:30`.
-- the year is from 1000 to 9999
-- the UTC offset is whole minutes, as every zone's has been since 1972
-- both keep enough of a fraction. ICU only keeps milliseconds, so its `SSSSSS` prints `123000` where `%f` prints `123456`.
+demo/main.stet is a longer example, which takes your own strftime patterns as arguments. Build it with `stet build demo/main.stet -o tmp/demo`.
 
-NOTES.md has the finer rules.
+## Warnings
+A `Translation` has three lists, which `warnings()` puts into words in this order.
+- `losses` are the fields and text that were left out, and the fields that were replaced by the nearest that the target can write. The translation `is_exact()` if there are none.
+- `mix_ups` are likely mistakes in the pattern that you gave. They're translated as they stand, so an exact translation can have some.
+- `new_mix_ups` are those that only the new pattern has, because something was replaced or left out. `%Y-%U` is sound, but in Java it becomes `yyyy-ww`, which shows the wrong year near New Year. Each one's warning begins "in the new pattern, ". Being left with only text doesn't count as one, and an exact translation has none.
 
-## When a pattern comes back unchanged
-You get your pattern back character for character if all of these hold:
-- Both tables are of the same kind: percent codes, repeated letters (with any quoting) or example dates. Tables written by hand count too.
-- Both accept it, so it wouldn't be refused with either as the source.
-- Both read it as the same fields and literals. Java's `uu` is a two-digit year and Unicode's isn't, so from `java` to `unicode` it becomes `yy`.
+Many mix-ups involve a *week-based year*, such as `%G` or Java's `YYYY`. That's the year that the week belongs to, which can differ from the calendar year near New Year. These combinations draw a warning wherever their fields stand:
+- A week-based year is used with a month, a quarter, or a day of the month or year. `%c` and `%x` count as a month.
+- A calendar year, `%c` or `%x` is used with an ISO or locale's week number, and there's no week-based year.
+- A week-based year is used with the week number of `%U` or `%W`, and there's no field for the calendar year.
+- An ISO week number is used with the locale's week-based year, or the reverse, and the week's own kind of year is missing.
+- A 12-hour clock has no AM/PM marker, or a 24-hour clock has one and there's no 12-hour clock.
 
-So `%F %T` is unchanged from `posix` to `glibc`, and so is any valid pattern in its own table. It's exact and has no `new_mix_ups`, but its own `mix_ups` are still reported, and `translate_strict` fails if it has one. In parts it's the only part if it has a field, and otherwise it's just text.
+Other checks look for slips such as `yyyy-mm-dd` and `HH:MM`. A pattern can't always show what its author meant, so they can miss a slip, as in `HH mm/dd`, or warn of a sound pattern, such as `%Y/%m/%d/%H/%m-%d.log`.
 
-Any other pattern is rewritten as a whole, with its shorthands written out. From `python` to `gnu_date`, `%F %T.%f` becomes `%Y-%m-%d %H:%M:%S.%6N`.
+## The limits of "exact"
+An exact translation has the same fields and text, but two formatters can still print them differently.
+- They may not use the same language or calendar. ICU doesn't use the Gregorian calendar in Thailand, or before 1582.
+- They may have other words for a name, as they often do for zones. In Kolkata, `%Z` prints `IST` and ICU's `z` prints `GMT+5:30`.
+- ICU prints other digits in some locales. In `ar_EG` it prints `٢٠٢٧` where Python and Java print `2027`.
+- glibc's AM/PM marker is empty in some locales. In `de_DE` it prints nothing where Java prints `PM`.
+- Python's `%c` can name the machine's zone. In `en_US`, on a machine set to UTC, 16:30 in Kolkata prints as `04:30:00 PM UTC`.
+- ICU only keeps milliseconds, so its `SSSSSS` prints `123000` where `%f` prints `123456`.
+- They may differ on a year before 1000 or after 9999, or on a UTC offset that isn't whole minutes, which no zone has had since 1972.
 
 ## Translating into parts
 No Go pattern can say `s3://logs/%Y`, since Go takes the `3` for an hour. `translate_in_parts` cuts such a pattern into parts. Format each with the same moment, and join the results.
@@ -95,22 +110,22 @@ s3://logs/2006/150405_000000.mp4
 - `:pattern` is a pattern for the target, with at least one field.
 - `:clipped` is one that had text added at its front, as Go only has a fraction after `.` or `,`. Remove up to `count` characters (not bytes) from the front of what it prints, which may be fewer.
 
-If `translate` writes a field and loses nothing that parts would save, its pattern is the only part. Otherwise the text between two written fields, or between one and an end, stays in the pattern if all of it can at no cost to a field, and else all of it becomes a text part. Text that belongs to a shorthand that a field needs, as the `.` of Go's `.000` does, stays with that field. Fields that touch are only parted to keep them as they are.
+If `translate` writes a field and loses nothing that parts would save, its pattern is the only part. Otherwise the text between two written fields, or between one and an end, stays in the pattern if all of it can at no cost to a field, and else all of it becomes a text part. Text that a field's code needs, as Go's `.000` needs its `.`, stays with that field. Fields that touch are only parted to keep them as they are.
 
 A `TranslationInParts` has the same three lists as a `Translation`, and the same `warnings()` and `is_exact()`. A cut or a clip isn't a loss, but a field that the target lacks is still replaced or left out. Mix-ups are judged on all the parts together.
 
-## Dialects
-| In `dialects` | Notation | For |
-|-|-|-|
-| `posix` | percent codes | strftime in any C library |
-| `glibc` | percent codes | strftime on Linux, with flags such as `%-d` |
-| `python` | percent codes | `datetime.strftime` on Linux, with `%f` |
-| `gnu_date` | percent codes | GNU `date`, with `%3N` and `%:z` |
-| `unicode` | repeated letters | ICU, and others that follow UTS #35 |
-| `java` | repeated letters | `DateTimeFormatter` |
-| `go` | example date | `time.Format` |
+## When a pattern comes back unchanged
+You get your pattern back character for character if all of these hold:
+- Both dialects use the same notation, whatever their quoting. Those written by hand count too.
+- Both accept it, so it wouldn't be refused with either as the source.
+- Both read it as the same fields and text. Java's `uu` is a two-digit year and Unicode's isn't, so from `java` to `unicode` it becomes `yy`.
 
-To write your own, give a notation and a row for each code. fields.stet lists the meanings and the styles.
+So `%F %T` is unchanged from `posix` to `glibc`, and so is any valid pattern in its own dialect. It's exact and has no `new_mix_ups`, but its own `mix_ups` are still reported, and `translate_strict` fails if it has one. In parts it's the only part if it has a field, and otherwise it's just text.
+
+Any other pattern is rewritten as a whole, and a code for several fields is written out. From `python` to `gnu_date`, `%F %T.%f` becomes `%Y-%m-%d %H:%M:%S.%6N`.
+
+## Writing your own dialect
+Give a notation, and a row for each code. fields.stet lists the meanings and the styles.
 
 ```stet
 import local/datepattern { Code, Dialect, translate_strict }
@@ -122,73 +137,52 @@ fn main() {
     Code("MMMM", :month, :name(:long)),
   ])
 
-  Console.print(translate_strict("%-d de %B", glibc, day_js))  // D [de] MMMM
+  Console.print(translate_strict("%-d de %B", glibc, day_js))
 
   // A table can also add to another.
   ruby = Dialect(:percent_code, glibc.codes + [Code("%L", :fraction, :places(3))], glibc.reserved)
-  Console.print(translate_strict("ss.SSS", java, ruby))  // %S.%L
+  Console.print(translate_strict("ss.SSS", java, ruby))
 }
 ```
-- The notation is `:percent_code`, `:example_date`, or `:repeated_letter` with `:apostrophes`, `:java_apostrophes`, `:brackets` or `:backslash`.
+```text
+D [de] MMMM
+%S.%L
+```
+- The notation is `:percent_code`, `:example_date`, or `:repeated_letter` with `:apostrophes`, `:java_apostrophes`, `:brackets` or `:backslash`. A table is refused if a code is repeated or doesn't suit its notation.
 - The longest code that matches is read, and the first code for a field is the one that's written, if it fits.
-- `Code { spelling, pieces }` stands for several pieces, as `%F` does. `code.unless_before("abc")` isn't a code where one of those characters follows it.
-- A third argument to `Dialect` lists spellings that mean something to the formatter and have no row, so that they're never left as bare text. One is refused wherever it's longer than the code that matches there. **An example-date table has to list all of its formatter's codes,** as rows or there, since anything else is taken for text. When you add to an included table, pass on its `reserved` there.
+- `Code { spelling, pieces }` stands for several fields and characters, as `%F` does. `code.unless_before("abc")` isn't a code where one of those characters follows it.
+- A third argument to `Dialect` lists *reserved* spellings, which mean something to the formatter and have no row, so that they're never left as bare text. One is refused unless a code that's at least as long matches there. **An example-date table has to list all of its formatter's codes,** as rows or there, since anything else is taken for text. When you add to an included table, pass on its `reserved` there.
 
 ## What's proved
-These hold for every pattern and every pair of tables, including your own. "Reads back" means by the tables and the rules in grammar.stet, which shares no code with the reader. The proofs can't show that those describe your formatter, and say nothing of what it prints.
+These hold for every pattern and every pair of dialects, including your own. What a pattern "means" here is defined by its dialect's table and by grammar.stet. The proofs can't show that those describe your formatter, and they say nothing of what it prints.
 
-**Reading a pattern**
-- `parse` reads a pattern just as those rules say, in each notation and each kind of quoting.
-- Outside quotes, a percent code, a run of letters or a reserved spelling that no row covers is refused, and never passed on as text.
-- `parse` and `translate` fail only for that or for an unfinished quote, and the error points at the first one.
-- `Dialect(…)` keeps your rows as you gave them. It refuses a table just if a code is repeated or doesn't suit the notation.
-
-**Translating it**
-- A translation marked exact reads back as the same fields and literals.
-- Every translation, exact or not, reads back as the old pattern's pieces in order, each of them kept, dropped, or (for a field) replaced by one field. So literal text never turns into a field, and adjacent fields never merge.
-- The losses name each field and each character that was dropped or replaced, once and in order, and nothing else.
-- A field is only replaced by another style of itself, or by one that NOTES.md lists as counting the same thing. A calendar year, a month, or a day of the month or year can be dropped or change its style, but never becomes another field.
-- Another style of the same field is ranked as a nearer stand-in than any other field. That the nearest is then picked is only tested.
-- A pattern that meets the three conditions above comes back unchanged and exact, with no new mix-ups. Any pattern that a table accepts meets them when it's translated into that table. Its own mix-ups are still reported, and `translate_strict` returns it if there are none.
-- `translate_strict` succeeds just when there's no warning.
-- `translate` and `translate_in_parts` always finish, and never panic.
-
-**What's sure to be kept**
-- A target that quotes with apostrophes or backslashes keeps all text. One with brackets keeps all but perhaps `]`, and one with percent codes keeps each character that begins no reserved spelling. Any target keeps a character that begins none of its codes, quotes or reserved spellings.
-- A field is kept if the target has a code for just that field, and it stands apart. That means that on each side is the pattern's end or text that's sure to be kept, and the text after it can't run into that code. keeping.stet has the conditions.
-- A pattern of only such fields and text translates exactly. That doesn't cover `%Y-%m-%d` into Go, where `-` can begin a code, so that's only tested.
-
-**Warnings**
-
-Each of these always draws a warning, wherever its fields are in the old pattern or the new one. `%c` and `%x` count as a month here, but not as any other field.
-- A week-based year with a month, a calendar quarter, a day of the month or a day of the year.
-- A calendar year with an ISO or locale's week number, unless the pattern has a week-based year too.
-- `%c` or `%x` with an ISO or locale's week number, whatever else the pattern has.
-- A week-based year with `%U`'s or `%W`'s week number, unless the pattern has a calendar year too.
-- An ISO week number with the locale's week-based year, or the reverse, unless the pattern has the week's own kind of year too.
-- A 12-hour clock without AM/PM.
-- A 24-hour clock with AM/PM, unless the pattern has a 12-hour clock too.
-
-`mix_ups` depends on the old pattern alone. `new_mix_ups` has just those that the new pattern would draw if you passed it in, less those in `mix_ups` and "the pattern is only text". No mix-up is reported twice.
-
-**Parts**
-
-Parts are read back one at a time, and joined without what's clipped. Then:
-- They have just your pattern's text, in order. None is lost or turned into a field. A trimmed fraction, such as Go's `.999`, still prints no separator at a whole second.
-- A field that has a code of its own in the target is kept, whatever stands beside it. The losses name each field that isn't kept, once and in order, and nothing else.
-- If they're marked exact, they're the same fields and literals as your pattern.
-- A pattern that meets the three conditions for coming back unchanged is the only part, if it has a field.
-- A text part is never empty or next to another, and a pattern always has a field. A clip's count is just the length of the text before its pattern's first field.
-- `mix_ups` is the same as `translate`'s, and `new_mix_ups` is worked out as above, with all the parts taken as one new pattern.
-- `translate_in_parts` fails just when `translate` does, with the same error.
+- **An exact translation means the same** fields and text as your pattern, whole or in parts.
+- **Nothing changes unannounced.** Each field and character is kept in order or left out, or else one field is replaced by one other. So text never turns into a field, and fields never merge. The losses name each change once, and nothing else.
+- **A replacement counts the same thing,** as NOTES.md lists. A calendar year, a month, or a day of the month or year can only change its style.
+- **Text is kept if the target can quote it.** Apostrophes and backslashes keep all text, brackets all but perhaps `]`, and percent codes all that begins no reserved spelling. Any target keeps a character that begins none of its codes, quotes or reserved spellings.
+- **A field is kept if the target has a code for just that field, and it stands apart.** That means that each side has the pattern's end or text that's sure to be kept, and the text after it can't run into the code.
+- **Parts keep all your text,** and each field that has a code of its own in the target. A text part is never empty or next to another, every other part has a field, and a clip's count is the length of the text before that part's first field.
+- **The five combinations listed under Warnings always draw one,** in your pattern or the new one. The new pattern has no mix-up that you weren't told of, other than being only text, and none is reported twice. `translate_strict` succeeds just when there's no warning.
+- **A pattern that meets the three conditions above comes back unchanged** and exact, with its own mix-ups still reported.
+- **An unknown code or an unfinished quote is always refused,** and no other pattern is. The error points at the first one. `parse` otherwise returns just what the pattern means, and `Dialect(…)` keeps a valid table as you gave it.
+- **`translate` and `translate_in_parts` always finish,** and never panic.
 
 ## What's only tested
-- That the included tables, and the rules in grammar.stet, agree with the real formatters. test/real_formatters.py compares about 250,000 patterns, at three moments each, with glibc, Python, GNU date, ICU, Java and Go, in English. `posix` is only compared with glibc. Brackets and backslashes are compared with small imitations of Day.js and PHP, and not with those programs. If the tools for ICU, Java or Go are missing, it checks the rest, and then reports itself as skipped. Each of their codes is also tested against a recording of what they printed, which needs no tools.
-- How a rewritten pattern is spelled, and that its shorthands are written out.
-- That a translation keeps what it can in the other cases, and picks the nearest stand-in. Those cases include fields that touch, fields that the target only has in a shorthand, Go's fractions, and text that could begin one of Go's codes (as `-`, `.` and `,` can) with the fields beside it. Except to spare a name, the writer looks one piece ahead, so where several codes collide (as in a rewritten `LLLLML`) or two shorthands overlap, it may report a loss that a full search would avoid.
-- That a name doesn't become a number just to keep a neighbor's padding, whole or in parts. So `%e%^b` is Java's `dMMM`. It can still become one to save more than that, for a neighbor that's sure to be kept, or where a hand-written table's codes collide and no padding is at stake.
-- Where parts are cut, which code is clipped, and what becomes of a field that has no code of its own, such as a fraction in Go. Looking one piece ahead can cost a needless cut. It's also only tested that a clip takes none of your text from what's printed when a fraction prints nothing. test/real_formatters.py formats and joins about 1,700 lists of parts.
-- That some ordinary layouts, and any code before a space, meet the conditions for standing apart in the included tables.
-- How dropped characters are grouped into losses, the cause that a loss gives, the code or quote that an error names, the wording of warnings, the order within each list of mix-ups, and which patterns draw the mix-ups that aren't named above.
-- That the time it takes is proportional to the pattern's size. A megabyte takes from a second or two to half a minute, depending on its fields, and two or three times as long in parts. One that comes back unchanged takes under a second. It can be quadratic for a hand-written table that quotes with apostrophes and also has one in `unless_before` or a reserved spelling, where 60 KB took a second.
-- That the examples here print what's shown below them. slow/readme.py runs them, and isn't in the gate, since adding the package proves it again.
+- **The included dialects agree with the real formatters.** test/real_formatters.py compares about 250,000 patterns and 1,700 lists of parts with glibc, Python, GNU date, ICU, Java and Go, in English and at three moments. `posix` is only compared with glibc, and brackets and backslashes with small imitations of Day.js and PHP. Without the tools for ICU, Java or Go it checks the rest and reports itself as skipped, but their codes are still tested against a recording.
+- **A translation keeps what it can in the other cases,** such as fields that touch, or `%Y-%m-%d` into Go, where `-` can begin a code. It doesn't try every spelling, so where several codes collide it may report a loss that could have been avoided.
+- **The nearest replacement is picked,** so another style of the same field comes before any other field.
+- **A name doesn't become a number just to keep a neighbor's padding,** so `%e%^b` is Java's `dMMM`. It can still become one to save more than that, for a neighbor that's sure to be kept, or where your own table's codes collide and no padding is at stake.
+- **Parts are cut and clipped as described above,** though a cut can be needless. A clip takes none of your text when a fraction prints nothing, but Go's `.999` still leaves out its own `.` at a whole second.
+- **The other mix-ups are found,** such as `yyyy-mm-dd`.
+- **The details are right:** how a new pattern is spelled, the order of mix-ups, how lost characters are grouped, and what a warning or an error says.
+- **The time taken grows in step with the pattern's size.** A megabyte takes from a second or two to half a minute, and two or three times as long in parts. One that comes back unchanged takes under a second. The time can be quadratic if your own table quotes with apostrophes and also has one in `unless_before` or a reserved spelling, where 60 KB took a second.
+- **The examples on this page print what's shown below them.**
+
+## Working on the package
+Every translation starts in datepattern.stet. reader.stet turns the pattern into a list of fields and characters, which the code calls *pieces*. Unless the pattern can come back unchanged, they take one of two paths.
+- **Whole:** writer.stet writes the pieces from last to first. matching.stet and phrases.stet propose ways to write each, ranking.stet puts those in order, and draft.stet accepts only one that reads back correctly.
+- **In parts:** plan.stet decides what becomes of each piece. cutter.stet returns the whole translation if that's as good, and otherwise cuts where layout.stet allows.
+
+On both paths, names.stet decides when the best-ranked choice gives way so that a name can stay a name. Then reports.stet gathers the warnings from losses.stet and mix_ups.stet.
+
+NOTES.md has the rules that must always hold and the finer ones, and proved.stet matches them with their proofs. To check a change, run `stet prove --thorough` and `stet test --thorough --scripts`. Run `python3 slow/readme.py` to check this page's examples. It's kept apart because adding the package proves it again.
