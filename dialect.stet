@@ -105,6 +105,8 @@ pub fn Dialect.new(
 }
 
 proof fn chars_decide_text(a: Str, b: Str) {
+  // A caller's `stet release` needs these limits spelled out, though `stet prove` here doesn't.
+  require a.size <= Size.max_items(), b.size <= Size.max_items()
   claim if spelled(a) == spelled(b) { a == b }
 
   prove a.char_list() == spelled(a)
