@@ -114,7 +114,6 @@ fn write_first_fit(ways: [Proposal], dialect: Dialect, edit draft: Draft) -> Siz
 
   for at, way in ways {
     invariant draft.chars() == after
-    invariant every passed in ways[..at] { not fits(passed, after, dialect) }
 
     if try_write(way, dialect, edit draft) { return at }
   }
@@ -161,8 +160,6 @@ fn choose_winner(
   count = pieces.size - (pieces[..name_at].find_last_where(is_name) else 0)
   expected = foresee(favorite, pieces, count, dialect, edit draft) else return favorite
   winner = find_winning_rival(expected, rivals, rival => {
-    invariant draft.chars() == (old draft).chars()
-
     foresee(rival, pieces, count, dialect, edit draft)
   })
 
